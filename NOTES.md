@@ -1,0 +1,32 @@
+# Notes
+
+## Open questions
+1. **Which way does a deficit run?** SPEC.md serves the lowest deficit. In classic deficit round
+   robin a charge lowers the deficit, so that would serve the heaviest user forever. Here a deficit
+   is a debt: a charge raises it, a top-up lowers it, and a deficit below zero is credit.
+2. **Where does a station stand when it comes back from idle?** SPEC.md doesn't say. Top-ups and
+   charges seldom cancel out, so the active stations' deficits drift together without limit. A
+   station that came back with its old number would then have the air to itself, or be shut out, for
+   as long as the drift had lasted. So whenever a station goes idle or becomes active, all the
+   active deficits first move by one amount, which puts the last chosen deficit at zero. That
+   changes nobody's place in the line.
+3. **Should unequal quanta act as weights?** Under SPEC.md's rule they don't. Each active station
+   is topped up at every request, so a quantum that's larger by 100 µs is worth 100 µs more air per
+   request. If that's more than a transmission takes, the other station is never served. The ledger
+   follows the rule. Equal quanta give equal shares.
+
+## Rules that must always hold
+1. No transmission is charged less than the time that its bytes took at its rate, rounded up to a
+   whole microsecond, counting every retry.
+2. No counter ever wraps. Whatever would push one past its width is refused with a named error, and
+   changes nothing.
+3. Each request tops up every active station by its quantum, and then names the active station with
+   the lowest deficit. A tie goes to the lowest station number.
+4. An idle station never gains credit.
+5. A slow station can't crowd out a fast one: with equal quanta, stations that are served as the
+   ledger says stay within one transmission of each other.
+
+## Other rules
+- A transmission is charged to its station even if that station is idle, or wasn't the one chosen.
+- A rate of zero is refused. A frame of zero bytes and a quantum of zero are allowed.
+- A station can be added only once. Marking it idle or active when it already is does nothing.
