@@ -4,12 +4,16 @@ pub module
 
 must not panic
 
-part charge
+part charge, ledger
 
 // Why a call was refused. A call that's refused changes nothing.
-pub table Refusal | message: Str {
-  zero_rate       | "the rate is zero"
-  charge_overflow | "the charge doesn't fit in its counter"
+pub table Refusal   | message: Str {
+  zero_rate         | "the rate is zero"
+  charge_overflow   | "the charge is more than 2^64 - 1 microseconds"
+  airtime_overflow  | "the total airtime would be more than 2^64 - 1 microseconds"
+  deficit_overflow  | "a deficit would rise above 2^63 - 1 microseconds"
+  unknown_station   | "the station hasn't been added"
+  duplicate_station | "the station has already been added"
 }
 
 Refusal is Shown {

@@ -1,0 +1,9 @@
+import ./airtime { Ledger, Transmission }
+
+// A transmission that's charged exactly this long, since 8 Mbit/s is a byte each microsecond.
+pub fn lasting(us: u64) -> Transmission {
+  Transmission { bits_per_second: 8_000_000, frame_bytes: us, retries: 0, preamble_us: 0 }
+}
+
+// The deficits, in the order that the stations were added.
+pub fn deficits(ledger: Ledger) -> List<Int> { ledger.stations.values().map(it => it.deficit_us) }

@@ -1,0 +1,82 @@
+// Each station's account.
+
+part of airtime
+
+pub type StationNumber = u64
+
+pub data Station {
+  quantum_us: u64,
+  deficit_us: Int = 0,  // Charges raise it and top-ups lower it. Below zero, it's credit.
+  airtime_us: u64 = 0,  // The sum of all its charges.
+}
+
+pub type Ledger {
+  pub readonly stations: Map<StationNumber, Station> = Map(),
+  pub readonly total_airtime_us: u64 = 0,
+}
+  claim @total_airtime_us == @stations.values().sum(station => station.airtime_us)
+
+pub fn Ledger.new() -> Ledger {
+  claim result.stations.is_empty()
+
+  Ledger {}
+}
+
+// Whether every station but one is as it was in an earlier ledger.
+spec fn Ledger.differs_only_at(self, number: StationNumber, earlier: Ledger) -> Bool {
+  every other: StationNumber {
+    other == number or @stations.get(other) == earlier.stations.get(other)
+  }
+}
+
+// Adds a station that owes nothing.
+pub fn Ledger.add_station(edit self, number: StationNumber, quantum_us: u64) fails Refusal {
+  claim if (old @stations).has(number) { fails Refusal.duplicate_station } else { succeeds }
+  claim if fails { identical(self, old self) }
+  claim if succeeds { @stations.get(number) == Station { quantum_us } }
+  claim @differs_only_at(number, old self)
+
+  if @stations.has(number) { fail :duplicate_station }
+  @stations[number] = Station { quantum_us }
+}
+
+// Charges a station for a transmission, and returns the charge.
+pub fn Ledger.charge(edit self, number: StationNumber, sent: Transmission) -> u64 fails Refusal {
+  spec due = sent.exact_charge()
+
+  claim if (old @stations).get(number) is some(before) {
+    if sent.bits_per_second == 0 {
+      fails Refusal.zero_rate
+    } else if due > u64.max_value() {
+      fails Refusal.charge_overflow
+    } else if old @total_airtime_us + due > u64.max_value() {
+      fails Refusal.airtime_overflow
+    } else if before.deficit_us + due > Int.max_value() {
+      fails Refusal.deficit_overflow
+    } else {
+      succeeds
+        and result == due
+        and @stations.get(number) is some(after)
+        and after.deficit_us == before.deficit_us + due
+        and after.airtime_us == before.airtime_us + due
+        and after.quantum_us == before.quantum_us
+    }
+  } else {
+    fails Refusal.unknown_station
+  }
+
+  claim if fails { identical(self, old self) }
+  claim @differs_only_at(number, old self)
+
+  edit station = @stations.get(number) else fail :unknown_station
+  charge_us = sent.charge_us()
+
+  // A station's airtime is part of the total, so it fits if the total does.
+  total_us = @total_airtime_us.checked_add(charge_us) else fail :airtime_overflow
+  deficit_us = Int.of(i128(station.deficit_us) + charge_us) else fail :deficit_overflow
+
+  station.deficit_us = deficit_us
+  station.airtime_us += charge_us
+  @total_airtime_us = total_us
+  charge_us
+}

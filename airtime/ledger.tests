@@ -1,0 +1,44 @@
+import ./helpers { deficits, lasting }
+
+fn two_stations() -> Ledger {
+  var ledger = Ledger.new()
+  ledger.add_station(1, 300)
+  ledger.add_station(2, 300)
+  ledger
+}
+
+test "a charge goes to its own station" {
+  var ledger = two_stations()
+  expect ledger.charge(2, lasting(500)) == 500
+  expect ledger.charge(1, lasting(40)) == 40
+  expect ledger.charge(2, lasting(7)) == 7
+  expect deficits(ledger) == [40, 507]
+  expect ledger.stations[2].airtime_us == 507
+  expect ledger.total_airtime_us == 547
+}
+
+test "a station has to be added, and only once" {
+  var ledger = two_stations()
+  expect ledger.charge(3, lasting(1)) fails :unknown_station
+  expect ledger.add_station(1, 999) fails :duplicate_station
+  expect ledger == two_stations()
+}
+
+test "a deficit can reach its limit, but not pass it" {
+  var ledger = two_stations()
+  _ = ledger.charge(1, lasting(u64(Int.max_value())))
+  before = copy ledger
+  expect ledger.charge(1, lasting(1)) fails :deficit_overflow
+  expect ledger == before
+}
+
+test "the total airtime can reach its limit, but not pass it" {
+  var ledger = two_stations()
+  ledger.add_station(3, 300)
+  _ = ledger.charge(1, lasting(u64(Int.max_value())))
+  _ = ledger.charge(2, lasting(u64(Int.max_value())))
+  _ = ledger.charge(3, lasting(1))
+  before = copy ledger
+  expect ledger.charge(3, lasting(1)) fails :airtime_overflow
+  expect ledger == before
+}
