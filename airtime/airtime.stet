@@ -4,7 +4,7 @@ pub module
 
 must not panic
 
-part charge, ledger
+part charge, ledger, schedule
 
 // Why a call was refused. A call that's refused changes nothing.
 pub table Refusal   | message: Str {
@@ -12,6 +12,7 @@ pub table Refusal   | message: Str {
   charge_overflow   | "the charge is more than 2^64 - 1 microseconds"
   airtime_overflow  | "the total airtime would be more than 2^64 - 1 microseconds"
   deficit_overflow  | "a deficit would rise above 2^63 - 1 microseconds"
+  refill_overflow   | "a top-up would take a deficit below -2^63 microseconds"
   unknown_station   | "the station hasn't been added"
   duplicate_station | "the station has already been added"
 }

@@ -7,3 +7,14 @@ pub fn lasting(us: u64) -> Transmission {
 
 // The deficits, in the order that the stations were added.
 pub fn deficits(ledger: Ledger) -> List<Int> { ledger.stations.values().map(it => it.deficit_us) }
+
+// Takes each station's number and quantum.
+pub fn all_active(stations: [(u64, u64)]) -> Ledger {
+  var ledger = Ledger.new()
+  for (number, quantum_us) in stations {
+    ledger.add_station(number, quantum_us)
+    ledger.set_active(number, true)
+  }
+
+  ledger
+}

@@ -6,15 +6,20 @@ pub type StationNumber = u64
 
 pub data Station {
   quantum_us: u64,
+  is_active: Bool = false,
   deficit_us: Int = 0,  // Charges raise it and top-ups lower it. Below zero, it's credit.
   airtime_us: u64 = 0,  // The sum of all its charges.
 }
 
-pub type Ledger {
-  pub readonly stations: Map<StationNumber, Station> = Map(),
-  pub readonly total_airtime_us: u64 = 0,
-}
-  claim @total_airtime_us == @stations.values().sum(station => station.airtime_us)
+pub type Stations = Map<StationNumber, Station>
+
+pub type Ledger { pub readonly stations: Stations = Map(), pub readonly total_airtime_us: u64 = 0 }
+  claim @total_airtime_us == sum_of_airtime(@stations)
+
+  // An idle station never holds credit.
+  claim every _, station in @stations { station.is_active or station.deficit_us >= 0 }
+
+spec fn sum_of_airtime(stations: Stations) -> Int { stations.values().sum(it => it.airtime_us) }
 
 pub fn Ledger.new() -> Ledger {
   claim result.stations.is_empty()
@@ -29,7 +34,7 @@ spec fn Ledger.differs_only_at(self, number: StationNumber, earlier: Ledger) -> 
   }
 }
 
-// Adds a station that owes nothing.
+// Adds an idle station that owes nothing.
 pub fn Ledger.add_station(edit self, number: StationNumber, quantum_us: u64) fails Refusal {
   claim if (old @stations).has(number) { fails Refusal.duplicate_station } else { succeeds }
   claim if fails { identical(self, old self) }
@@ -60,6 +65,7 @@ pub fn Ledger.charge(edit self, number: StationNumber, sent: Transmission) -> u6
         and after.deficit_us == before.deficit_us + due
         and after.airtime_us == before.airtime_us + due
         and after.quantum_us == before.quantum_us
+        and after.is_active == before.is_active
     }
   } else {
     fails Refusal.unknown_station

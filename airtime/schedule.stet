@@ -1,0 +1,103 @@
+// Who is served next.
+
+part of airtime
+
+// Says whether a station has anything to send. One that goes idle loses its credit.
+pub fn Ledger.set_active(edit self, number: StationNumber, is_active: Bool) fails Refusal {
+  claim if (old @stations).has(number) { succeeds } else { fails Refusal.unknown_station }
+  claim if fails { identical(self, old self) }
+  claim if succeeds { @stations[number].is_active == is_active }
+  claim @differs_only_at(number, old self)
+
+  edit station = @stations.get(number) else fail :unknown_station
+  station.is_active = is_active
+  if not is_active { station.deficit_us = max(station.deficit_us, 0) }
+}
+
+// Tops up every active station by its quantum, and then returns the active station with the lowest
+// deficit, or none if all are idle. A tie goes to the lowest number.
+pub fn Ledger.choose_next(edit self) -> StationNumber? fails Refusal {
+  claim if has_room_for_top_up(old @stations) {
+    succeeds and is_topped_up(old @stations, @stations) and is_right_choice(@stations, result)
+  } else {
+    fails Refusal.refill_overflow and identical(self, old self)
+  }
+
+  top_up(edit @stations)
+  first_in_line(@stations)
+}
+
+spec fn has_room_for_top_up(stations: Stations) -> Bool {
+  every _, station in stations {
+    if station.is_active { station.deficit_us - station.quantum_us >= Int.min_value() }
+  }
+}
+
+// Each active station's deficit fell by its quantum, and nothing else changed.
+spec fn is_topped_up(before: Stations, after: Stations) -> Bool {
+  after.keys() == before.keys() and every number, was in before {
+    after.get(number) is some(now)
+      and now.deficit_us == was.deficit_us - (if was.is_active { was.quantum_us } else { 0 })
+      and now.differs_only_in_deficit(was)
+  }
+}
+
+spec fn Station.differs_only_in_deficit(self, other: Station) -> Bool {
+  self == Station { ..other, deficit_us: @deficit_us }
+}
+
+spec fn is_right_choice(stations: Stations, choice: StationNumber?) -> Bool {
+  chosen = choice else return every _, station in stations { not station.is_active }
+  first = stations.get(chosen) else return false
+  first.is_active and every number, station in stations {
+    if station.is_active {
+      first.deficit_us < station.deficit_us
+        or (first.deficit_us == station.deficit_us and chosen <= number)
+    }
+  }
+}
+
+fn Station.topped_up_deficit(self) -> i128 { i128(@deficit_us) - @quantum_us }
+
+fn top_up(edit stations: Stations) {
+  claim if has_room_for_top_up(old stations) {
+    succeeds and is_topped_up(old stations, stations)
+  } else {
+    fails Refusal.refill_overflow and identical(stations, old stations)
+  }
+
+  claim sum_of_airtime(stations) == sum_of_airtime(old stations)
+
+  // Every station is checked before any is changed, so that a refusal leaves nobody topped up.
+  if stations.any((_, it) => it.is_active and it.topped_up_deficit() < Int.min_value()) {
+    fail Refusal.refill_overflow
+  }
+
+  for _, edit station in stations {
+    if station.is_active { station.deficit_us = Int(station.topped_up_deficit()) }
+  }
+}
+
+fn first_in_line(stations: Stations) -> StationNumber? {
+  claim is_right_choice(stations, result)
+
+  var first: (Int, StationNumber)? = none
+  for number, station in stations {
+    invariant if first is some((deficit_us, chosen)) {
+      stations.get(chosen) is some(it) and it.is_active and it.deficit_us == deficit_us
+    }
+
+    invariant every seen, it in stations {
+      if it.is_active and not _rest.has(seen) {
+        first is some(best) and best <= (it.deficit_us, seen)
+      }
+    }
+
+    if not station.is_active { continue }
+    place = (station.deficit_us, number)
+    if first is some(best) and best < place { continue }
+    first = place
+  }
+
+  first?.1
+}
