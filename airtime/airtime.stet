@@ -4,7 +4,7 @@ pub module
 
 must not panic
 
-part charge, ledger, schedule
+part activity, charge, ledger, schedule
 
 // Why a call was refused. A call that's refused changes nothing.
 pub table Refusal   | message: Str {

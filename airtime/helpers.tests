@@ -18,3 +18,10 @@ pub fn all_active(stations: [(u64, u64)]) -> Ledger {
 
   ledger
 }
+
+// Asks who is next, and charges that station for one frame.
+pub fn serve(edit ledger: Ledger, frame_us: u64) -> u64 {
+  chosen = ledger.choose_next() else panic("no station is active")
+  _ = ledger.charge(chosen, lasting(frame_us))
+  chosen
+}

@@ -13,11 +13,22 @@ pub data Station {
 
 pub type Stations = Map<StationNumber, Station>
 
-pub type Ledger { pub readonly stations: Stations = Map(), pub readonly total_airtime_us: u64 = 0 }
+pub type Ledger {
+  pub readonly stations: Stations = Map(),
+  pub readonly total_airtime_us: u64 = 0,
+
+  // The deficit that the last chosen station had when it was chosen. `set_active` moves it to zero.
+  pub readonly baseline_us: Int = 0,
+}
   claim @total_airtime_us == sum_of_airtime(@stations)
 
   // An idle station never holds credit.
   claim every _, station in @stations { station.is_active or station.deficit_us >= 0 }
+
+  // No active station is below the baseline, so one that goes idle takes no credit with it.
+  claim every _, station in @stations {
+    if station.is_active { station.deficit_us >= @baseline_us }
+  }
 
 spec fn sum_of_airtime(stations: Stations) -> Int { stations.values().sum(it => it.airtime_us) }
 
@@ -27,9 +38,9 @@ pub fn Ledger.new() -> Ledger {
   Ledger {}
 }
 
-// Whether every station but one is as it was in an earlier ledger.
+// Whether the baseline, and every station but one, is as it was in an earlier ledger.
 spec fn Ledger.differs_only_at(self, number: StationNumber, earlier: Ledger) -> Bool {
-  every other: StationNumber {
+  @baseline_us == earlier.baseline_us and every other: StationNumber {
     other == number or @stations.get(other) == earlier.stations.get(other)
   }
 }

@@ -2,18 +2,6 @@
 
 part of airtime
 
-// Says whether a station has anything to send. One that goes idle loses its credit.
-pub fn Ledger.set_active(edit self, number: StationNumber, is_active: Bool) fails Refusal {
-  claim if (old @stations).has(number) { succeeds } else { fails Refusal.unknown_station }
-  claim if fails { identical(self, old self) }
-  claim if succeeds { @stations[number].is_active == is_active }
-  claim @differs_only_at(number, old self)
-
-  edit station = @stations.get(number) else fail :unknown_station
-  station.is_active = is_active
-  if not is_active { station.deficit_us = max(station.deficit_us, 0) }
-}
-
 // Tops up every active station by its quantum, and then returns the active station with the lowest
 // deficit, or none if all are idle. A tie goes to the lowest number.
 pub fn Ledger.choose_next(edit self) -> StationNumber? fails Refusal {
@@ -23,8 +11,15 @@ pub fn Ledger.choose_next(edit self) -> StationNumber? fails Refusal {
     fails Refusal.refill_overflow and identical(self, old self)
   }
 
+  claim if succeeds {
+    @baseline_us
+      == if result is some(chosen) { @stations[chosen].deficit_us } else { old @baseline_us }
+  }
+
   top_up(edit @stations)
-  first_in_line(@stations)
+  first = try first_in_line(@stations)
+  @baseline_us = @stations[first].deficit_us
+  first
 }
 
 spec fn has_room_for_top_up(stations: Stations) -> Bool {

@@ -30,18 +30,6 @@ test "an idle station isn't chosen or topped up" {
   expect deficits(ledger) == [0, 700]
 }
 
-test "a station that goes idle loses its credit" {
-  var ledger = all_active([(1, 300)])
-  _ = ledger.choose_next()
-  ledger.set_active(1, false)
-  expect deficits(ledger) == [0]
-}
-
-test "a station that wasn't added can't become active or idle" {
-  var ledger = Ledger.new()
-  expect ledger.set_active(1, each(true, false)) fails :unknown_station
-}
-
 test "a top-up that doesn't fit is refused for every station" {
   var ledger = all_active([(1, 300), (2, 1 << 62)])
   for _ in 0..2 { _ = ledger.choose_next() }

@@ -1,0 +1,76 @@
+// Stations that go idle and come back.
+//
+// Top-ups and charges seldom cancel out, so the active stations' deficits drift up or down
+// together, while an idle station's stands still. If it came back to that, it would have the air to
+// itself, or be shut out, until it had caught up. So the drift is taken out whenever a station
+// comes or goes.
+
+part of airtime
+
+// Says whether a station has anything to send. If that's a change, every active deficit first moves
+// by the one amount that puts the baseline at zero.
+pub fn Ledger.set_active(edit self, number: StationNumber, is_active: Bool) fails Refusal {
+  claim if (old @stations).get(number) is some(before) {
+    if before.is_active == is_active {
+      succeeds and identical(self, old self)
+    } else if has_room_to_rebase(old @stations, old @baseline_us) {
+      succeeds and @baseline_us == 0 and every other, was in old @stations {
+        @stations.get(other) is some(now)
+          and now.is_active == (if other == number { is_active } else { was.is_active })
+          and now.deficit_us == was.deficit_us - (if was.is_active { old @baseline_us } else { 0 })
+          and now.airtime_us == was.airtime_us
+          and now.quantum_us == was.quantum_us
+      }
+    } else {
+      fails Refusal.deficit_overflow
+    }
+  } else {
+    fails Refusal.unknown_station
+  }
+
+  claim if fails { identical(self, old self) }
+  claim @stations.keys() == (old @stations).keys()
+
+  // A station that comes back brings no credit, and meets nobody who has saved any up.
+  claim if succeeds and (old @stations)[number].is_active != is_active {
+    every _, station in @stations { station.deficit_us >= 0 }
+  }
+
+  station = @stations.get(number) else fail :unknown_station
+  if station.is_active == is_active { return }
+
+  rebase(edit @stations, @baseline_us)
+  @baseline_us = 0
+  @stations[number].is_active = is_active
+}
+
+spec fn has_room_to_rebase(stations: Stations, baseline_us: Int) -> Bool {
+  every _, station in stations {
+    if station.is_active {
+      Int.min_value() <= station.deficit_us - baseline_us <= Int.max_value()
+    }
+  }
+}
+
+fn rebase(edit stations: Stations, baseline_us: Int) {
+  claim if has_room_to_rebase(old stations, baseline_us) {
+    succeeds and every number, was in old stations {
+      stations.get(number) is some(now)
+        and now.deficit_us == was.deficit_us - (if was.is_active { baseline_us } else { 0 })
+        and now.differs_only_in_deficit(was)
+    }
+  } else {
+    fails Refusal.deficit_overflow and identical(stations, old stations)
+  }
+
+  claim stations.keys() == (old stations).keys()
+  claim sum_of_airtime(stations) == sum_of_airtime(old stations)
+
+  if stations.any((_, it) => it.is_active and it.deficit_us.checked_sub(baseline_us) is none) {
+    fail Refusal.deficit_overflow
+  }
+
+  for _, edit station in stations {
+    if station.is_active { station.deficit_us -= baseline_us }
+  }
+}
