@@ -1,0 +1,126 @@
+import ./helpers { all_active, lasting, serve }
+
+test "a slow station gets no more air than a fast one" {
+  var ledger = all_active([(1, 300), (2, 300)])
+  var frames = [0, 0]
+  for _ in 0..5000 {
+    chosen = ledger.choose_next() else panic("both stations are active")
+    bits_per_second: u64 = if chosen == 1 { 1_000_000 } else { 54_000_000 }
+    sent = Transmission { bits_per_second, frame_bytes: 1500, retries: 0, preamble_us: 20 }
+    _ = ledger.charge(chosen, sent)
+    frames[Int(chosen) - 1] += 1
+  }
+
+  expect (Int(ledger.stations[1].airtime_us) - Int(ledger.stations[2].airtime_us)).abs() <= 12_020
+  expect frames == [100, 4900]
+}
+
+// With only a few stations, random steps often name the same one.
+type Few = u64 where it < 4
+
+// The sizes at which ties and refusals happen.
+type Amount = tiny(Few) | ordinary(u16) | near_half_range(Few) | any_size(u64)
+
+fn Amount.us(self) -> u64 {
+  match self {
+    :tiny(us) => us
+    :ordinary(us) => us
+    :near_half_range(offset) => (1 << 63) - 2 + offset
+    :any_size(us) => us
+  }
+}
+
+type Step = add(Few, Amount) | send(Few, Amount) | mark(Few, Bool) | ask
+
+// The model works in numbers too wide to overflow, and only afterward looks at whether they fit.
+data Account { number: u64, quantum: i128, is_active: Bool, deficit: i128, airtime: i128 }
+data Model { accounts: List<Account> = [], baseline: i128 = 0, answer: u64? = none }
+
+fn Model.position(self, number: u64) -> Int {
+  @accounts.find_where(it => it.number == number) else fail Refusal.unknown_station
+}
+
+fn Model.after(take self, step: Step) -> Model {
+  var next = Model { ..self, answer: none }
+  match step {
+    :add(number, quantum) => {
+      if next.accounts.any(it => it.number == number) { fail Refusal.duplicate_station }
+      next.accounts.push(Account {
+        number,
+        quantum: quantum.us(),
+        is_active: false,
+        deficit: 0,
+        airtime: 0,
+      })
+    }
+    :send(number, amount) => {
+      at = next.position(number)
+      next.accounts[at].deficit += amount.us()
+      next.accounts[at].airtime += amount.us()
+      next.answer = amount.us()
+    }
+    :mark(number, is_active) => {
+      at = next.position(number)
+      if next.accounts[at].is_active == is_active { return next }
+      for edit it in next.accounts {
+        if it.is_active { it.deficit -= next.baseline }
+      }
+
+      next.baseline = 0
+      next.accounts[at].is_active = is_active
+    }
+    :ask => {
+      for edit it in next.accounts {
+        if it.is_active { it.deficit -= it.quantum }
+      }
+
+      line = next.accounts.filter(it => it.is_active).sorted_by(it => (it.deficit, it.number))
+      if line.first() is some(first) {
+        next.baseline = first.deficit
+        next.answer = first.number
+      }
+    }
+  }
+
+  if next.accounts.sum(it => it.airtime) > u64.max_value() { fail Refusal.airtime_overflow }
+  if next.accounts.any(it => it.deficit > Int.max_value()) { fail Refusal.deficit_overflow }
+  if next.accounts.any(it => it.deficit < Int.min_value()) { fail Refusal.refill_overflow }
+  next
+}
+
+fn Ledger.take_step(edit self, step: Step) -> u64? {
+  match step {
+    :add(number, quantum) => @add_station(number, quantum.us())
+    :send(number, amount) => return @charge(number, lasting(amount.us()))
+    :mark(number, is_active) => @set_active(number, is_active)
+    :ask => return @choose_next()
+  }
+
+  none
+}
+
+test "the ledger agrees with a plain model" (quantum: Amount, steps: List<Step>) {
+  opening: List<Step> = [:add(2, quantum), :add(1, quantum), :mark(1, true), :mark(2, true)]
+  var ledger = Ledger.new(), model = Model {}
+  for step in opening + steps {
+    var expected: Refusal? = none, refusal: Refusal? = none
+    model = model.after(step) catch e {
+      expected = e
+      Model { ..model, answer: none }
+    }
+
+    answer = ledger.take_step(step) catch e {
+      refusal = e
+      none
+    }
+
+    expect (answer, refusal) == (model.answer, expected)
+    expect model.accounts == ledger.stations.map((number, it) => Account {
+      number,
+      quantum: it.quantum_us,
+      is_active: it.is_active,
+      deficit: it.deficit_us,
+      airtime: it.airtime_us,
+    })
+  }
+}
