@@ -1,51 +1,52 @@
-// program [FILE]
+// airtime [LOG]
 //
-// Reads the named file, or standard input if there's none, passes the bytes to the rules module,
-// and writes the result to standard output.
+// Replays a captured log, and prints each station's share and the order in which they were served.
 
 must be proved
 
+import airtime
 import cli
 import io
 import system
-import ./rules
+import ./capture
+import ./replay { Replay }
 
-// Reads a file, and writes the result.
-data Options { file: cli.File? }
-
-Options is cli.Cli { file as "FILE" }
-
-// The ways that a run can fail. Each one holds the message for the user.
-type Failure = read_failed(Text) | write_failed(Text)
-
-// This keeps the whole input in memory. If it may be large, use the reader's `each_line` instead.
-fn read_input(file: cli.File?) -> List<u8> {
-  reader = if file is some(named) { io.reader(named.path()) } else { io.stdin() }
-  reader.read_all()
+// Replays a log of wireless transmissions, and prints each station's share of the airtime and the
+// order in which stations were served. Each line of the log is one of:
+//
+//   station NUMBER QUANTUM_US
+//   active NUMBER
+//   idle NUMBER
+//   tx NUMBER BITS_PER_SECOND FRAME_BYTES RETRIES PREAMBLE_US
+//   next
+//
+// A # starts a comment.
+data Options {
+  log: cli.FileOrDash?,  // the log to replay, or else standard input
 }
 
-// If you add commands that change saved data, have them all save through one function, and check
-// your rules about that data there (`stet doc PROVE-MORE.change`).
-fn run(options: Options) {
-  input = read_input(options.file) catch e { fail Failure.read_failed("{e}") }
-  output = rules.process(input)
-  io.with_stdout(printer => printer(output)) catch e {
-    fail Failure.write_failed("the output is incomplete: {e.text()}")
-  }
-}
+Options is cli.Cli { log as "LOG" }
 
-// Prints the message on standard error, with any control characters escaped, and returns the code.
 fn report_error(exit_code: u8, message: Str) -> u8 {
-  io.report(exit_code, "program: {system.unquoted_line(message)}")
+  io.report(exit_code, "airtime: {system.unquoted_line(message)}")
 }
 
 fn main() -> u8 {
-  options = cli.read<Options>("program") catch e { return cli.report(e) }
-  run(options) catch failure {
-    return match failure {
-      :read_failed(message) => report_error(2, message)
-      :write_failed(message) => report_error(3, message)
+  options = cli.read<Options>("airtime") catch e { return cli.report(e) }
+  var replay = Replay.new(), line_number = 0
+  io.reader_or_stdin(options.log?.path()).each_line(line => {
+    line_number += 1
+    if capture.parse(line) is some(event) { replay.apply(event) }
+  }) catch e {
+    return match e {
+      capture.BadLine(problem) => report_error(1, "line {line_number}: {problem.message}")
+      airtime.Refusal(refusal) => report_error(1, "line {line_number}: {refusal}")
+      io.Error(error) => report_error(2, "{error}")
     }
+  }
+
+  io.with_stdout(add => add(replay.report())) catch e {
+    return report_error(3, "the output is incomplete: {e}")
   }
 
   0
