@@ -2,6 +2,7 @@
 
 pub module
 
+must be proved
 must not panic
 
 part activity, charge, ledger, schedule
