@@ -23,10 +23,13 @@
 3. Each request tops up every active station by its quantum, and then names the active station with
    the lowest deficit. A tie goes to the lowest station number.
 4. An idle station never gains credit.
-5. A slow station can't crowd out a fast one: with equal quanta, stations that are served as the
-   ledger says stay within one transmission of each other.
+5. A slow station can't crowd out a fast one: stations that have equal quanta, start level, stay
+   active and are served as the ledger says are never more than one transmission apart in airtime.
 
 ## Other rules
 - A transmission is charged to its station even if that station is idle, or wasn't the one chosen.
 - A rate of zero is refused. A frame of zero bytes and a quantum of zero are allowed.
 - A station can be added only once. Marking it idle or active when it already is does nothing.
+- A replay takes the log as it is: a `next` doesn't send anything, and a `tx` needs no `next`.
+- Shares are rounded one by one to two places, a half going up, so they may not add up to 100%.
+  While no airtime has been charged, each share is `-`.
