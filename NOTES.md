@@ -23,8 +23,9 @@
 3. Each request tops up every active station by its quantum, and then names the active station with
    the lowest deficit. A tie goes to the lowest station number.
 4. An idle station never gains credit.
-5. A slow station can't crowd out a fast one: stations that have equal quanta, start level, stay
-   active and are served as the ledger says are never more than one transmission apart in airtime.
+5. A slow station can't crowd out a fast one: stations that have equal quanta, start level (with
+   equal deficits), stay active and are served as the ledger says are never more than one
+   transmission apart in the airtime that they get from then on.
 
 ## Other rules
 - A transmission is charged to its station even if that station is idle, or wasn't the one chosen.

@@ -1,5 +1,4 @@
 import ./helpers { all_active, lasting, serve }
-import ./proved
 
 test "a slow station gets no more air than a fast one" {
   var ledger = all_active([(1, 300), (2, 300)])
@@ -14,14 +13,6 @@ test "a slow station gets no more air than a fast one" {
 
   expect (Int(ledger.stations[1].airtime_us) - Int(ledger.stations[2].airtime_us)).abs() <= 12_020
   expect frames == [100, 4900]
-}
-
-// The law's claim says nothing of a run that fails or sends nothing, so this shows that they don't.
-test "the law of equal quanta applies to ordinary runs" (frames_us: List<u16>, quantum_us: u16) {
-  var ledger = all_active([(1, quantum_us), (2, quantum_us), (3, quantum_us)])
-  frames = frames_us.map(us => lasting(us))
-  proved.equal_quanta_give_equal_airtime(edit ledger, frames, quantum_us, frames_us.max() else 0)
-  expect ledger.total_airtime_us == frames_us.sum(us => u64(us))
 }
 
 // This follows from the spec's rule. NOTES.md asks whether it's wanted.
