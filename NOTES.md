@@ -12,8 +12,10 @@
    changes nobody's place in the line.
 3. **Should unequal quanta act as weights?** Under SPEC.md's rule they don't. Each active station
    is topped up at every request, so a quantum that's larger by 100 µs is worth 100 µs more air per
-   request. If that's more than a transmission takes, the other station is never served. The ledger
-   follows the rule. Equal quanta give equal shares.
+   request. If that's more than a transmission takes, the other station is never served. If it's less,
+   the other station can win air by going idle at the right times: with quanta of 300 and 600 and
+   frames of 400 µs, it gets every fifth turn in place of every eighth. The ledger follows the rule.
+   Equal quanta give equal shares.
 
 ## Rules that must always hold
 1. No transmission is charged less than the time that its bytes took at its rate, rounded up to a
@@ -26,6 +28,8 @@
 5. A slow station can't crowd out a fast one: stations that have equal quanta, start level (with
    equal deficits), stay active and are served as the ledger says are never more than one
    transmission apart in the airtime that they get from then on.
+6. Nobody wins air by going idle and coming back: if all quanta are equal and stations are served as
+   the ledger says, no station gains more than two transmissions on one that stays active.
 
 ## Other rules
 - A transmission is charged to its station even if that station is idle, or wasn't the one chosen.

@@ -84,3 +84,102 @@ pub fn equal_quanta_give_equal_airtime(
 
   point.ledger
 }
+
+spec fn Step.is_within(self, quantum_us: u64, longest_us: u64) -> Bool {
+  match self {
+    :add(_, quantum) => quantum == quantum_us
+    :send(frame) => frame.exact_charge() <= longest_us
+    :set_active(_, _) | :ask => true
+  }
+}
+
+// How far a station is behind the front of the line, or would be if it came back now.
+spec fn debt(ledger: Ledger, number: StationNumber) -> Int {
+  station = ledger.stations.get(number) else return 0
+  station.deficit_us - if station.is_active { ledger.baseline_us } else { 0 }
+}
+
+// The debt that requests took off a station between two states of a ledger.
+spec fn paid_off(before: Ledger, after: Ledger, number: StationNumber) -> Int {
+  debt(before, number) + gain(before, after, number) - debt(after, number)
+}
+
+// The quanta are equal, and nobody is more than one transmission in debt, because only a station
+// with no debt is given a turn.
+spec fn AccessPoint.is_in_order(self, quantum_us: u64, longest_us: u64) -> Bool {
+  (if @turn is some(chosen) { debt(@ledger, chosen) == 0 })
+    and every number, station in @ledger.stations {
+      station.quantum_us == quantum_us and debt(@ledger, number) <= longest_us
+    }
+}
+
+// One step of the next law. Debt is only ever paid off by the same amount for all who are active.
+fn AccessPoint.take_fair_step(edit self, step: Step, quantum_us: u64, longest_us: u64) {
+  proved require @is_in_order(quantum_us, longest_us) and step.is_within(quantum_us, longest_us)
+
+  claim @is_in_order(quantum_us, longest_us)
+  claim every stayer: StationNumber {
+    if is_active(old @ledger, stayer) and step != :set_active(stayer, false) {
+      is_active(@ledger, stayer) and every other: StationNumber {
+        paid_off(old @ledger, @ledger, other) <= paid_off(old @ledger, @ledger, stayer)
+      }
+    }
+  }
+
+  @take_step(step)
+}
+
+pub data Stretch { before: Ledger, after: Ledger }
+
+// Nobody wins air by going idle and coming back. Give a new ledger any history, and then any more
+// steps, with equal quanta throughout. If `stayer` is active for all of those steps, no station
+// gains more than two transmissions on it, however often that station or any other comes and goes.
+// The stayer may itself have just come back, as the last step of the history.
+pub fn coming_back_wins_no_air(
+  history: [Step],
+  steps: [Step],
+  stayer: StationNumber,
+  quantum_us: u64,
+  longest_us: u64,
+) -> Stretch {
+  proved require every step in history { step.is_within(quantum_us, longest_us) }
+  proved require every step in steps { step.is_within(quantum_us, longest_us) }
+
+  spec stayers_gain = gain(result.before, result.after, stayer)
+
+  claim if stays_active(result.before, steps, stayer) {
+    every other: StationNumber {
+      gain(result.before, result.after, other) <= stayers_gain + 2 * longest_us
+    }
+  }
+
+  // The second transmission is the debt that the stayer started with. If they start level, it's
+  // one.
+  claim if stays_active(result.before, steps, stayer) {
+    every other: StationNumber {
+      gain(result.before, result.after, other)
+        <= stayers_gain + longest_us + debt(result.before, stayer) - debt(result.before, other)
+    }
+  }
+
+  var point = AccessPoint { ledger: Ledger.new() }
+  for step in history {
+    invariant point.is_in_order(quantum_us, longest_us)
+
+    point.take_fair_step(step, quantum_us, longest_us)
+  }
+
+  before = copy point.ledger
+  for step in steps {
+    invariant point.is_in_order(quantum_us, longest_us)
+    invariant if stays_active(before, steps, stayer) {
+      is_active(point.ledger, stayer) and every other: StationNumber {
+        paid_off(before, point.ledger, other) <= paid_off(before, point.ledger, stayer)
+      }
+    }
+
+    point.take_fair_step(step, quantum_us, longest_us)
+  }
+
+  Stretch { before, after: point.ledger }
+}

@@ -1,7 +1,7 @@
 // The laws would also be true of an access point that never sent anything, or of a bound that was
 // far too wide. These tests show that it does send, and that the bounds are reached.
 
-import ./helpers { all_active, deficits, lasting }
+import ./helpers { all_active, lasting, serve }
 
 // A request and a transmission for each frame.
 fn turns(frames_us: [u64]) -> List<Step> {
@@ -30,4 +30,57 @@ test "a run carries on after a refusal, and while another station comes and goes
   visit = [Step.add(3, 5000), :set_active(3, true)] + turns([100]) + [Step.set_active(3, false)]
   steps = turns([100]) + refused + visit + turns([100, 100, 100])
   expect airtimes(equal_quanta_give_equal_airtime(start, steps, 1, 2, 100)) == [200, 200, 100]
+}
+
+const two_stations: List<Step> = [:add(1, 300), :add(2, 300), :set_active(2, true)]
+
+test "a station that comes back gains one transmission if it starts level, and two at most" {
+  steps = [Step.set_active(1, true)] + turns([900, 900, 900])
+  level = coming_back_wins_no_air(two_stations, steps[..3], 2, 300, 900)
+  expect airtimes(level.after) == [900, 0]
+
+  // Station 2 has just sent a frame, and then loses the tie. It waits no longer than that.
+  history = two_stations + turns([900])
+  in_debt = coming_back_wins_no_air(history, steps[..5], 2, 300, 900)
+  expect (airtimes(in_debt.before), airtimes(in_debt.after)) == ([0, 900], [1800, 900])
+  expect airtimes(coming_back_wins_no_air(history, steps, 2, 300, 900).after) == [1800, 1800]
+}
+
+// Each is tried on every request, for far longer than a drawn run lasts.
+test "no trick with going idle wins a station more than its half" {
+  (leave, come_back) = (Step.set_active(1, false), Step.set_active(1, true))
+  send = Step.send(lasting(each(100, 12_000)))
+  round: List<Step> = each(
+    [leave, come_back, :ask, send],
+    [come_back, :ask, leave, send],
+    [come_back, :ask, send, leave],
+    [come_back, :ask, send, leave, :ask, send],
+  )
+  steps = List.filled(1000, round).flat_map(it => it)
+  stations = coming_back_wins_no_air(two_stations, steps, 2, 300, 12_000).after.stations
+  expect 0 < stations[1].airtime_us <= stations[2].airtime_us
+}
+
+data Round { is_1_active: Bool, is_3_active: Bool, frame_us: u16 }
+
+test "the law of coming back applies to ordinary runs" (rounds: List<Round>) {
+  steps = rounds.flat_map(it => {
+    [Step.set_active(1, it.is_1_active), :set_active(3, it.is_3_active)] + turns([it.frame_us])
+  })
+
+  history = two_stations + [Step.add(3, 300)]
+  stretch = coming_back_wins_no_air(history, steps, 2, 300, u16.max_value())
+  expect stretch.after.total_airtime_us == rounds.sum(it => u64(it.frame_us))
+}
+
+// So the law needs its equal quanta. NOTES.md asks whether this is wanted.
+test "a station with the smaller quantum can win air by going idle" {
+  (is_sly, frames) = each((false, 113), (true, 180))  // Every eighth turn, or every fifth.
+  var ledger = all_active([(1, 300), (2, 600)])
+  for _ in 0..900 {
+    chosen = serve(edit ledger, 400)
+    if is_sly { ledger.set_active(1, chosen != 1) }
+  }
+
+  expect ledger.stations[1].airtime_us == frames * 400
 }
