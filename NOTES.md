@@ -30,9 +30,13 @@
    transmission apart in the airtime that they get from then on.
 6. Nobody wins air by going idle and coming back: if all quanta are equal and stations are served as
    the ledger says, no station gains more than two transmissions on one that stays active.
+7. Nobody is shut out: on the same terms, an active station never waits for more airtime than two
+   transmissions for each other station, whether it or another has just come back.
 
 ## Other rules
 - A transmission is charged to its station even if that station is idle, or wasn't the one chosen.
+- Only airtime costs a station its place. With equal quanta, one that's chosen and is charged nothing
+  is chosen again, so an access point has to mark a station idle when it has nothing to send.
 - A rate of zero is refused. A frame of zero bytes and a quantum of zero are allowed.
 - A station can be added only once. Marking it idle or active when it already is does nothing.
 - A replay takes the log as it is: a `next` doesn't send anything, and a `tx` needs no `next`.

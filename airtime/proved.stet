@@ -1,7 +1,7 @@
 // Laws about many calls. Only tests run them: they make the real calls so that their claims cover
 // those. Each is about the end of any list of steps, and so holds after every step on the way.
 
-import ./airtime { Ledger, StationNumber, Transmission }
+import ./airtime { Ledger, Station, StationNumber, Transmission }
 
 pub type Step =
   | add(StationNumber, quantum_us: u64)
@@ -182,4 +182,69 @@ pub fn coming_back_wins_no_air(
   }
 
   Stretch { before, after: point.ledger }
+}
+
+// Nobody is shut out. For as long as a station is active and gets no air, all the others together
+// get at most two transmissions each. That covers the wait of a station that has just come back,
+// and the wait of the others when it does.
+pub fn no_wait_is_long(
+  history: [Step],
+  steps: [Step],
+  waiting: StationNumber,
+  quantum_us: u64,
+  longest_us: u64,
+) -> Stretch {
+  proved require every step in history { step.is_within(quantum_us, longest_us) }
+  proved require every step in steps { step.is_within(quantum_us, longest_us) }
+
+  claim if stays_active(result.before, steps, waiting)
+      and gain(result.before, result.after, waiting) == 0 {
+    result.after.total_airtime_us - result.before.total_airtime_us
+      <= (result.after.stations.size - 1) * 2 * longest_us
+  }
+
+  stretch = coming_back_wins_no_air(history, steps, waiting, quantum_us, longest_us)
+  proof gains_add_up(stretch.before, stretch.after, waiting, 2 * longest_us)
+  stretch
+}
+
+// A bound on each other station's gain is a bound on the total.
+proof fn gains_add_up(before: Ledger, after: Ledger, waiting: StationNumber, most_us: Int) {
+  claim if after.stations.has(waiting)
+      and gain(before, after, waiting) == 0
+      and (every other: StationNumber { gain(before, after, other) <= most_us }) {
+    after.total_airtime_us - before.total_airtime_us <= (after.stations.size - 1) * most_us
+  }
+
+  (was, now) = (SpecMap.of(before.stations), SpecMap.of(after.stations))
+  total_without(was, waiting)
+  total_without(now, waiting)
+  total_is_bounded(was.without(waiting), now.without(waiting), most_us)
+}
+
+type Accounts = SpecMap<StationNumber, Station>
+
+spec fn airtime_in(stations: Accounts, number: StationNumber) -> Int {
+  if stations.get(number) is some(station) { station.airtime_us } else { 0 }
+}
+
+spec fn total(stations: Accounts) -> Int { stations.entry_list().sum(it => it.value.airtime_us) }
+
+proof fn total_without(stations: Accounts, number: StationNumber) {
+  claim total(stations) == total(stations.without(number)) + airtime_in(stations, number)
+}
+
+proof fn total_is_bounded(was: Accounts, now: Accounts, most_us: Int) {
+  decreases now.size()
+  claim if (every number: StationNumber {
+    if now.has(number) { airtime_in(now, number) <= airtime_in(was, number) + most_us }
+  }) {
+    total(now) <= total(was) + now.size() * most_us
+  }
+
+  if now.keys().first() is some(number) {
+    total_without(was, number)
+    total_without(now, number)
+    total_is_bounded(was.without(number), now.without(number), most_us)
+  }
 }

@@ -73,6 +73,22 @@ test "the law of coming back applies to ordinary runs" (rounds: List<Round>) {
   expect stretch.after.total_airtime_us == rounds.sum(it => u64(it.frame_us))
 }
 
+test "the longest wait is two transmissions for each other station" {
+  others: List<u64> = [1, 2, 3]
+  history = [Step.add(4, 300), :set_active(4, true)] + turns([900])
+  arrivals = others.flat_map(number => [Step.add(number, 300), :set_active(number, true)])
+  waited = no_wait_is_long(history, arrivals + turns([900; 6]), 4, 300, 900)
+  expect airtimes(waited.after) == [900, 1800, 1800, 1800]
+  served = no_wait_is_long(history, arrivals + turns([900; 7]), 4, 300, 900)
+  expect airtimes(served.after) == [1800, 1800, 1800, 1800]
+}
+
+// So a wait is bounded in airtime, and not in requests.
+test "a station that's chosen and charged nothing is chosen again" {
+  var ledger = all_active([(1, 300), (2, 300)])
+  for _ in 0..100 { expect serve(edit ledger, 0) == 1 }
+}
+
 // So the law needs its equal quanta. NOTES.md asks whether this is wanted.
 test "a station with the smaller quantum can win air by going idle" {
   (is_sly, frames) = each((false, 113), (true, 180))  // Every eighth turn, or every fifth.
