@@ -30,6 +30,19 @@ pub type Ledger {
     if station.is_active { station.deficit_us >= @baseline_us }
   }
 
+  // These bind any method that's added later, too. A refusal changes nothing, no airtime ever goes
+  // down, as it would by wrapping, and nothing takes any debt off an idle station.
+  claim every pub method {
+    if fails { identical(self, old self) }
+  }
+  claim every pub method {
+    every number, was in old @stations {
+      @stations.get(number) is some(now)
+        and now.airtime_us >= was.airtime_us
+        and (was.is_active or now.deficit_us >= was.deficit_us)
+    }
+  }
+
 spec fn sum_of_airtime(stations: Stations) -> Int { stations.values().sum(it => it.airtime_us) }
 
 pub fn Ledger.new() -> Ledger {
