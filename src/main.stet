@@ -3,6 +3,7 @@
 // Replays a captured log, and prints each station's share and the order in which they were served.
 
 must be proved
+must only panic explicitly
 
 import airtime
 import cli

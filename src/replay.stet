@@ -42,11 +42,24 @@ fn Replay.served_line(self) -> Text {
   line
 }
 
-// Rounds to two places, with a half going up. There's no share of nothing, so that's a dash.
+// There's no share of nothing, so that's a dash.
 fn percentage(part: u64, whole: u64) -> Text {
+  proved require part <= whole
+
   if whole == 0 { return "-" }
-  hundredths = Int((i128(part) * 20_000 + whole) / (i128(whole) * 2))
+  hundredths = hundredths_of_percent(part, whole)
   "{hundredths / 100}.{(hundredths % 100).zero_pad(2)}%"
+}
+
+// Rounds to the nearest, with a half going up.
+fn hundredths_of_percent(part: u64, whole: u64) -> Int {
+  proved require 0 < whole and part <= whole
+
+  claim never panics
+  claim -whole < 2 * (result * whole - part * 10_000) <= whole
+  claim 0 <= result <= 10_000
+
+  Int((i128(part) * 20_000 + whole) / (i128(whole) * 2))
 }
 
 test "a share is rounded to two places" {
@@ -56,4 +69,19 @@ test "a share is rounded to two places" {
   expect percentage(1, 20_001) == "0.00%"
   expect percentage(u64.max_value(), u64.max_value()) == "100.00%"
   expect percentage(0, 0) == "-"
+}
+
+test "every share from 0.00% to 100.00% is printed as itself, and a half goes up to it" {
+  var hundredths: u64 = 0
+  for percent in 0..=100 {
+    for tenth in 0..10 {
+      for hundredth in 0..10 {
+        if hundredths > 10_000 { return }
+        expected = "{percent}.{tenth}{hundredth}%"
+        expect percentage(hundredths, 10_000) == expected
+        if hundredths > 0 { expect percentage(2 * hundredths - 1, 20_000) == expected }
+        hundredths += 1
+      }
+    }
+  }
 }
