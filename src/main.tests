@@ -1,5 +1,6 @@
 // These tests run the real main on a simulated machine.
 import server/scenarios { CommandResult, run_command, start_command }
+import ./model { Model, expected_result }
 
 const office_log: Str = embed "../demo/office.log"
 
@@ -81,21 +82,98 @@ test "a missing log, and help" with scenarios {
   })
 }
 
-test "a damaged log is replayed or refused, and never crashes" (position: u16, new_byte: u8?) {
+fn expect_right_result(input: [u8]) {
+  expect run_command("", input: input) == expected_result(input)
+}
+
+// These sort differently as text, and the last is wider than its column's heading.
+table Who | number: u64 {
+  zero    | 0
+  nine    | 9
+  ten     | 10
+  highest | 18_446_744_073_709_551_615
+}
+
+// The sizes at which ties, rounding and refusals happen.
+type Few = u64 where it < 4
+type Amount = tiny(Few) | ordinary(u16) | near_half_range(Few) | any_size(u64)
+
+fn Amount.value(self) -> u64 {
+  match self {
+    :tiny(n) => n
+    :ordinary(n) => n
+    :near_half_range(offset) => (1 << 63) - 2 + offset
+    :any_size(n) => n
+  }
+}
+
+type Line =
+  | station(Who, Amount)
+  | active(Who)
+  | idle(Who)
+  | frame(Who, rate: u32, bytes: u16, retries: Few, preamble_us: u8)
+  | any_tx(Who, Amount, Amount, Amount, Amount)
+  | pause(Who, preamble_us: Amount)
+  | next
+  | junk(Text)
+
+fn Line.written(self) -> Text {
+  match self {
+    :station(who, quantum) => "station {who.number} {quantum.value()}"
+    :active(who) => "active {who.number}"
+    :idle(who) => "\tidle  {who.number} # asleep"
+    :frame(who, rate, bytes, retries, preamble_us) =>
+      "tx {who.number} {rate} {bytes} {retries} {preamble_us}"
+    :any_tx(who, rate, bytes, retries, preamble) =>
+      "tx {who.number} {rate.value()} {bytes.value()} {retries.value()} {preamble.value()}"
+    :pause(who, preamble) => "tx {who.number} 1 0 0 {preamble.value()}\r"
+    :next => "next"
+    :junk(text) => text
+  }
+}
+
+// A bad line would end most drawn logs early, so each is tried and then left out.
+test "the whole output agrees with a plain model" (quanta: (Amount, Amount), lines: List<Line>)
+    with scenarios {
+  opening: List<Line> = [
+    :station(:ten, quanta.0),
+    :station(:nine, quanta.1),
+    :active(:ten),
+    :active(:nine),
+  ]
+  with_tool(() => {
+    var log = "", so_far = Model.new()
+    for line in (opening + lines).map(it => it.written()) {
+      so_far = so_far.after(line) catch _ {
+        expect_right_result("{log}{line}\nnext\n")
+        continue
+      }
+
+      log.add("{line}\n")
+    }
+
+    expect_right_result(log)
+  })
+}
+
+test "a damaged log gets the right report or the right error" (position: u16, new_byte: u8?)
+    with scenarios {
   var input = copy office_log.bytes
   index = Int(position) % input.size
   if new_byte is some(byte) { input[index] = byte } else { input.truncate(index) }
+  with_tool(() => expect_right_result(input))
+}
 
-  var replay = Replay.new()
-  for line in input.split('\n') {
-    {
-      if capture.parse(line) is some(event) { replay.apply(event) }
-    } catch _ {
-      break
+// A drawn byte is seldom one that leaves the log readable.
+test "so does the demo with a digit, a gap or a comment in any place" with scenarios {
+  byte: u8 = each('0', '2', ' ', '\n', '#')
+  with_tool(
+    () => for index in 0..office_log.size {
+      var input = copy office_log.bytes
+      input[index] = byte
+      expect_right_result(input)
     }
-  }
-
-  expect replay.report().contains("served:")
+  )
 }
 
 test "a reader that goes away ends the tool with 141" with scenarios {

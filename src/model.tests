@@ -1,0 +1,159 @@
+// What the command should print for any log, worked out slowly from README.md. It shares only the
+// wording of errors with the real code, so keep it from calling the ledger, the parser or the
+// report.
+
+import airtime { Refusal }
+import server/scenarios { CommandResult }
+import ./capture { BadLine }
+
+const most = i128(u64.max_value())
+
+// The ledger stores deficits, and moves them when a station comes or goes. This stores how far each
+// station is behind the front of the line, which coming and going never touches.
+data Account {
+  number: i128,
+  quantum: i128,
+  is_active: Bool = false,
+  debt: i128 = 0,
+  airtime: i128 = 0,
+}
+
+pub type Model { accounts: List<Account> = [], front: i128 = 0, served: Text = "" }
+
+pub fn Model.new() -> Model { Model {} }
+
+pub fn expected_result(log: [u8]) -> CommandResult {
+  var model = Model {}
+  for index, line in log.split('\n').list() {
+    model = model.after(line) catch e {
+      message = match e {
+        BadLine(problem) => "{problem.message}"
+        Refusal(refusal) => "{refusal.name}: {refusal.message}"
+      }
+
+      return CommandResult { exit_code: 1, stderr: "airtime: line {index + 1}: {message}\n" }
+    }
+  }
+
+  CommandResult { stdout: model.report() }
+}
+
+pub fn Model.after(self, line: [u8]) -> Model {
+  var next = copy self
+  words = words_of(line)
+  if words.is_empty() { return next }
+  match words[0][..] {
+    "station" => {
+      fields = numbers(words, 2, :bad_station)
+      if next.accounts.any(it => it.number == fields[0]) { fail Refusal.duplicate_station }
+      next.accounts.push(Account { number: fields[0], quantum: fields[1] })
+      next.accounts.sort_by(it => it.number)
+    }
+    "active" => next.mark(numbers(words, 1, :bad_active)[0], true)
+    "idle" => next.mark(numbers(words, 1, :bad_idle)[0], false)
+    "tx" => {
+      fields = numbers(words, 5, :bad_tx)
+      at = next.position(fields[0])
+      us = charge(fields[1], fields[2], fields[3], fields[4])
+      next.accounts[at].debt += us
+      next.accounts[at].airtime += us
+    }
+    "next" => {
+      _ = numbers(words, 0, :bad_next)
+      next.ask()
+    }
+    else => fail BadLine.unknown_event
+  }
+
+  if next.accounts.sum(it => it.airtime) > most { fail Refusal.airtime_overflow }
+  for it in next.accounts {
+    if next.deficit(it) > Int.max_value() { fail Refusal.deficit_overflow }
+    if next.deficit(it) < Int.min_value() { fail Refusal.refill_overflow }
+  }
+
+  next
+}
+
+fn words_of(line: [u8]) -> List<List<u8>> {
+  var words: List<List<u8>> = [[]]
+  for byte in line {
+    match byte {
+      '#' => break
+      ' ' | '\t' | '\r' | 12 => words.push([])  // 12 is a form feed.
+      else => words[words.size - 1].push(byte)
+    }
+  }
+
+  words.filter(word => not word.is_empty())
+}
+
+fn numbers(words: [List<u8>], count: Int, wrong_count: BadLine) -> List<i128> {
+  if words.size != count + 1 { fail wrong_count }
+  words[1..].map(word => {
+    var value: i128 = 0
+    for byte in word {
+      if byte is not '0'..='9' { fail BadLine.bad_number }
+      value = value * 10 + (byte - '0')
+      if value > most { fail BadLine.bad_number }
+    }
+
+    value
+  })
+}
+
+fn charge(rate: i128, bytes: i128, retries: i128, preamble: i128) -> i128 {
+  if rate == 0 { fail Refusal.zero_rate }
+  attempt = preamble + (bytes * 8_000_000 + rate - 1) / rate
+  if attempt > most / (retries + 1) { fail Refusal.charge_overflow }
+  attempt * (retries + 1)
+}
+
+fn Model.position(self, number: i128) -> Int {
+  @accounts.find_where(it => it.number == number) else fail Refusal.unknown_station
+}
+
+fn Model.deficit(self, account: Account) -> i128 {
+  account.debt + if account.is_active { @front } else { 0 }
+}
+
+fn Model.mark(edit self, number: i128, is_active: Bool) {
+  at = @position(number)
+  if @accounts[at].is_active != is_active { @front = 0 }
+  @accounts[at].is_active = is_active
+}
+
+fn Model.ask(edit self) {
+  line = @accounts.filter(it => it.is_active).sorted_by(it => it.debt - it.quantum)
+  first = line.first() else {
+    @served.add(" -")
+    return
+  }
+
+  advance = first.debt - first.quantum
+  for edit it in @accounts {
+    if it.is_active { it.debt -= it.quantum + advance }
+  }
+
+  @front += advance
+  @served.add(" {first.number}")
+}
+
+fn Model.report(self) -> Text {
+  total = @accounts.sum(it => it.airtime)
+  var rows: List<List<Text>> = [["station", "airtime_us", "share", "deficit_us"]]
+  for it in @accounts {
+    rows.push(["{it.number}", "{it.airtime}", share(it.airtime, total), "{@deficit(it)}"])
+  }
+
+  widths = List.filled_by(4, column => rows.map(row => row[column].size).max() else 0)
+  lines = rows.map(row => List.filled_by(4, at => row[at].pad_start(widths[at])).join("  "))
+  lines.join("\n") + "\n\nserved:{@served}\n"
+}
+
+// Rounds as one does on paper, by looking at the third place.
+fn share(part: i128, whole: i128) -> Text {
+  if whole == 0 { return "-" }
+  thousandths = part * 100_000 / whole
+  rounded = thousandths / 10 + if thousandths % 10 >= 5 { 1 } else { 0 }
+  "{rounded / 100}.{rounded / 10 % 10}{rounded % 10}%"
+}
