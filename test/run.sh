@@ -33,12 +33,40 @@ awk 'BEGIN {
 expect_exit 0 "$PROGRAM" large.log
 cmp expected out
 
+# The same stations, but each goes idle and comes back after every frame. They still take turns, and
+# each ends up owing its last frame.
+awk 'BEGIN {
+  for (n = 1; n <= 2007; n++) print "station", n, 300 "\nactive", n
+  for (i = 0; i < 20070; i++) {
+    n = i % 2007 + 1
+    print "next\ntx", n, 54000000, 1500, 0, 20 "\nidle", n "\nactive", n
+  }
+}' > restless.log
+awk 'BEGIN {
+  print "station  airtime_us  share  deficit_us"
+  for (n = 1; n <= 2007; n++) printf "%7d  %10d  0.05%%  %10d\n", n, 10 * 243, 243
+  printf "\nserved:"
+  for (i = 0; i < 20070; i++) printf " %d", i % 2007 + 1
+  print ""
+}' > expected
+expect_exit 0 "$PROGRAM" restless.log
+cmp expected out
+
 printf 'station 1 300\ntx 1 1 18446744073709551615 0 0\n' > overflow.log
 expect_exit 1 "$PROGRAM" < overflow.log
 expect_text err 'line 2: charge_overflow'
 
 expect_exit 2 "$PROGRAM" missing
 expect_text err 'no such file or folder'
+
+expect_exit 2 "$PROGRAM" large.log restless.log
+expect_text err 'too many arguments'
+
+# Not every system has a device that's always full.
+if [ -c /dev/full ]; then
+  expect_exit 3 sh -c '"$PROGRAM" < /dev/null > /dev/full'
+  expect_text err 'the output is incomplete'
+fi
 
 expect_exit 0 "$PROGRAM" --help
 expect_text out usage
