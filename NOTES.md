@@ -35,8 +35,8 @@
 
 ## Other rules
 - A transmission is charged to its station even if that station is idle, or wasn't the one chosen.
-- Only airtime costs a station its place. With equal quanta, one that's chosen and is charged nothing
-  is chosen again, so an access point has to mark a station idle when it has nothing to send.
+- Only airtime costs a station its place. With equal quanta, one that's chosen and charged nothing
+  stays at the front, so an access point has to mark a station idle when it has nothing to send.
 - A rate of zero is refused. A frame of zero bytes and a quantum of zero are allowed.
 - A station can be added only once. Marking it idle or active when it already is does nothing.
 - A replay takes the log as it is: a `next` doesn't send anything, and a `tx` needs no `next`.

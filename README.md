@@ -79,10 +79,32 @@ Of the library, for all inputs:
   changes nothing. No call panics.
 - A request tops up each active station by exactly its quantum. It names the active station with the
   lowest deficit, with a tie going to the lowest number, and names nobody only if all are idle.
-- An idle station is never topped up, never holds credit, and comes back with none.
-- If stations start from zero with equal quanta, none comes or goes, and each request is followed by
-  one transmission from the chosen station, then no station's airtime gets ahead of another's by
-  more than the longest transmission.
+- An idle station is never topped up, never holds credit, and comes back with none. No call takes
+  any debt off it.
 
-Only tested: that a station which comes back takes fair turns with the others, and all of the
-command, which is reading the log, feeding the ledger, working out the percentages and printing.
+Of runs of any length, in which only the chosen station sends, at most once for each request.
+Stations may be added, go idle and come back at any point, and any call may be refused. "A
+transmission" here is the longest one in the run, with its retries.
+
+- **Equal shares.** From any moment when two stations have equal quanta and equal deficits, and for
+  as long as both stay active, the airtimes that they get are at most one transmission apart. The
+  other stations' quanta don't matter.
+- **Coming back wins nothing.** If all quanta are equal, then while a station stays active, no other
+  gains more than two transmissions on it, however often that one goes idle and comes back.
+- **Nobody is shut out.** If all quanta are equal, an active station waits for at most two
+  transmissions' worth of air for each other station. That goes for one that has just come back,
+  and for those that it comes back to.
+
+These laws are in airtime/proved.stet, and tests reach each of their bounds. They stop in three
+places. They say nothing of a run in which a station is charged out of turn, as it may be in a log.
+The last two are false with unequal quanta (see NOTES.md). And a wait is bounded in airtime, not in
+requests, since a station that's charged nothing keeps its place.
+
+Of the command, it's proved that a share is rounded to the nearest hundredth of a percent, with a
+half going up, and is never over 100%, and that its own indexes and lookups can't fail.
+
+## What's only tested
+
+The rest of the command: reading the log, feeding the ledger, and which numbers are printed and how.
+Its whole output and exit code are compared with a separate model's (src/model.tests), on drawn logs
+and on damaged copies of the demo. test/run.sh runs the built command with 2,007 stations.
