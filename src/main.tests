@@ -57,6 +57,16 @@ test "a line that can't be read stops the replay" with scenarios {
   })
 }
 
+test "a carriage return after a comment doesn't hide the events that follow it" with scenarios {
+  message = "expected LF or CR LF to end a line, and found a lone CR"
+  with_tool(() => {
+    expect run_command("", input: office_log.replace("\n", "\r"))
+      == stopped_with("line 1: {message}")
+    expect run_command("", input: "station 1 300\n# resumed\rtx 1 6000000 1500 0 20\n")
+      == stopped_with("line 2: {message}")
+  })
+}
+
 test "each refusal stops the replay, and is named" with scenarios {
   most = u64.max_value()
   (line, refusal) = each(
