@@ -186,6 +186,41 @@ test "so does the demo with a digit, a gap or a comment in any place" with scena
   )
 }
 
+// What editors, serial consoles and a second conversion to CR LF leave at the end of a line.
+table Ending | text: Str {
+  lf         | "\n"
+  cr_lf      | "\r\n"
+  lf_cr      | "\n\r"
+  cr_cr_lf   | "\r\r\n"
+  cr         | "\r"
+}
+
+data Layout { has_comment: Bool, ending: Ending }
+
+// This leaves the model out, since it could misread a line in the same way as the parser.
+test "however a log's lines end, no event is lost without an error" (
+  first: Layout,
+  others: List<Layout>,
+  has_byte_order_mark: Bool,
+) with scenarios {
+  layouts = [first] + others
+  var input = if has_byte_order_mark { "\u{feff}" } else { "" }
+  for index, line in office_log.lines() {
+    layout = layouts[index % layouts.size]
+    comment = if layout.has_comment { " # noted" } else { "" }
+    input.add("{line}{comment}{layout.ending.text}")
+  }
+
+  with_tool(() => {
+    outcome = run_command("", input: input)
+    if outcome.exit_code == 1 {
+      expect outcome.stdout == "" and layouts.any(it => it.ending == :cr)
+    } else {
+      expect outcome == run_command("office.log")
+    }
+  })
+}
+
 test "a reader that goes away ends the tool with 141" with scenarios {
   with_tool(() => {
     process = start_command("office.log")
