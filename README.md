@@ -24,7 +24,8 @@ quanta for equal shares. NOTES.md has the reasons, and a warning about unequal o
     served: 1 2 2 2 3 3 1 2 2 2 2
 
 With no file, or `-`, it reads standard input. A log has one event on each line, and `#` starts a
-comment. Numbers are whole, from 0 to 2^64 - 1.
+comment. Lines end with LF or CR LF, and a lone CR in the middle of one is an error. Numbers are
+whole, from 0 to 2^64 - 1.
 
 | Line | Meaning |
 |-|-|

@@ -16,10 +16,14 @@ pub table BadLine | message: Str {
   bad_tx          | "expected tx NUMBER BITS_PER_SECOND FRAME_BYTES RETRIES PREAMBLE_US"
   bad_next        | "expected nothing after next"
   bad_number      | "expected a whole number from 0 to 2^64 - 1"
+  lone_cr         | "expected LF or CR LF to end a line, and found a lone CR"
 }
 
 // Returns none for a line that's blank, or only a comment.
 pub fn parse(line: [u8]) -> Event? {
+  // What follows a CR looks like a line of its own, but a comment would swallow it.
+  if line.trim().has('\r') { fail BadLine.lone_cr }
+
   (content, _comment) = line.cut('#')
   words = content.words().list()
   name = try words.first()

@@ -176,7 +176,7 @@ test "a damaged log gets the right report or the right error" (position: u16, ne
 
 // A drawn byte is seldom one that leaves the log readable.
 test "so does the demo with a digit, a gap or a comment in any place" with scenarios {
-  byte: u8 = each('0', '2', ' ', '\n', '#')
+  byte: u8 = each('0', '2', ' ', '\n', '\r', '#')
   with_tool(
     () => for index in 0..office_log.size {
       var input = copy office_log.bytes

@@ -39,6 +39,7 @@ pub fn expected_result(log: [u8]) -> CommandResult {
 }
 
 pub fn Model.after(self, line: [u8]) -> Model {
+  if line.split('\r').filter(piece => piece.words().count() > 0).size > 1 { fail BadLine.lone_cr }
   var next = copy self
   words = words_of(line)
   if words.is_empty() { return next }
