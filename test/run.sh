@@ -64,8 +64,10 @@ expect_text err 'too many arguments'
 
 # Not every system has a device that's always full.
 if [ -c /dev/full ]; then
-  expect_exit 3 sh -c '"$PROGRAM" < /dev/null > /dev/full'
-  expect_text err 'the output is incomplete'
+  for argument in - --help; do
+    expect_exit 3 sh -c '"$PROGRAM" "$1" < /dev/null > /dev/full' sh "$argument"
+    expect_text err 'the output is incomplete'
+  done
 fi
 
 expect_exit 0 "$PROGRAM" --help
