@@ -32,8 +32,21 @@ fn report_error(exit_code: u8, message: Str) -> u8 {
   io.report(exit_code, "airtime: {system.unquoted_line(message)}")
 }
 
+// Returns the exit code.
+fn print_output(text: Str) -> u8 {
+  io.with_stdout(add => add(text)) catch e {
+    return report_error(3, "the output is incomplete: {e}")
+  }
+
+  0
+}
+
 fn main() -> u8 {
-  options = cli.read<Options>("airtime") catch e { return cli.report(e) }
+  options = cli.read<Options>("airtime", prints_help: false) catch e {
+    if e.reason is not :help { return cli.report(e) }
+    return print_output(e.help.map(line => "{line}\n").join(""))
+  }
+
   var replay = Replay.new(), line_number = 0
   io.reader_or_stdin(options.log?.path()).each_line(line => {
     line_number += 1
@@ -46,9 +59,5 @@ fn main() -> u8 {
     }
   }
 
-  io.with_stdout(add => add(replay.report())) catch e {
-    return report_error(3, "the output is incomplete: {e}")
-  }
-
-  0
+  print_output(replay.report())
 }
