@@ -51,13 +51,15 @@ spec fn gain(before: Ledger, after: Ledger, number: StationNumber) -> Int {
 
 // A slow station can't crowd out a fast one. Take any ledger, and two stations that have equal
 // quanta and equal deficits. While both stay active, their gains are never more than one
-// transmission apart. The other stations may have any quanta, and may come and go.
+// transmission apart. The other stations may have any quanta, and may come and go. `turn` is the
+// station, if any, that has been chosen and has yet to send.
 pub fn equal_quanta_give_equal_airtime(
   start: Ledger,
   steps: [Step],
   a: StationNumber,
   b: StationNumber,
   longest_us: u64,
+  turn: StationNumber? = none,
 ) -> Ledger {
   proved require no_frame_is_longer(steps, longest_us)
   proved require stays_active(start, steps, a) and stays_active(start, steps, b)
@@ -66,7 +68,7 @@ pub fn equal_quanta_give_equal_airtime(
 
   claim (gain(start, result, a) - gain(start, result, b)).abs() <= longest_us
 
-  var point = AccessPoint { ledger: start }
+  var point = AccessPoint { ledger: start, turn }
   for step in steps {
     invariant point.ledger.stations.get(a) is some(first)
       and point.ledger.stations.get(b) is some(second)

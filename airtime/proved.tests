@@ -23,6 +23,15 @@ test "stations that start level but not at zero can get one whole transmission a
   expect airtimes(equal_quanta_give_equal_airtime(start, turns([900]), 1, 2, 900)) == [950, 50]
 }
 
+test "the law of equal quanta covers a station that comes back during another's turn" {
+  var start = all_active([(1, 300)])
+  start.add_station(2, 300)
+  turn = start.choose_next()
+  start.set_active(2, true)
+  steps = [Step.send(lasting(900))] + turns([400, 400])
+  expect airtimes(equal_quanta_give_equal_airtime(start, steps, 1, 2, 900, turn)) == [900, 800]
+}
+
 test "a run carries on after a refusal, and while another station comes and goes" {
   start = all_active([(1, 300), (2, 300)])
   no_rate = Transmission { ..lasting(100), bits_per_second: 0 }
