@@ -16,6 +16,24 @@
    the other station can win air by going idle at the right times: with quanta of 300 and 600 and
    frames of 400 µs, it gets every fifth turn in place of every eighth. The ledger follows the rule.
    Equal quanta give equal shares.
+4. **Should a charge that's out of turn be owed in full?** It is, without limit, so rules 5 to 7
+   don't cover it. A station that's charged for 1,000 frames while idle then waits until each
+   active station has had as much, however much later it comes back. And if the active stations have
+   sent 1,000 frames each since the last request, one that comes back gets 1,000 turns in a row. The
+   alternative is to cap a debt, and to start a station level with the lowest active deficit.
+5. **Can a station leave for good?** SPEC.md doesn't say, so none can be removed or given a new
+   quantum. A number that's reused inherits its airtime and debt. If numbers are never reused, each
+   request slows down, to about 0.5 ms with 100,000 stations, even if only one is active.
+6. **Should a quantum have a limit?** It has none, and a huge one can jam the ledger. With quanta of
+   2^62 and 300, the third request is refused. If the deficits are then 2^63 apart, so is marking
+   any station idle or active, and no ordinary call clears that. A limit of one second would put it
+   more than 10^12 requests away.
+7. **Should a log have to end with a line break?** It needn't, so a capture that's cut in the middle
+   of its last number is read without an error: a preamble of `20` becomes `2`. Asking for the line
+   break would catch that, and would refuse some logs that are written by hand.
+8. **Is "the order in which stations were served" the ledger's, or the capture's?** `served:` lists
+   the ledger's answer to each `next`, whichever station then sends. It's empty for a log that has
+   transmissions but no `next`. The alternative is to list the station of each `tx`.
 
 ## Rules that must always hold
 1. No transmission is charged less than the time that its bytes took at its rate, rounded up to a
@@ -40,5 +58,6 @@
 - A rate of zero is refused. A frame of zero bytes and a quantum of zero are allowed.
 - A station can be added only once. Marking it idle or active when it already is does nothing.
 - A replay takes the log as it is: a `next` doesn't send anything, and a `tx` needs no `next`.
+- A byte-order mark at the start of a log is skipped.
 - Shares are rounded one by one to two places, a half going up, so they may not add up to 100%.
   While no airtime has been charged, each share is `-`.

@@ -49,3 +49,33 @@ test "a change is refused if a deficit is too far above the baseline to be moved
   expect ledger.set_active(1, false) fails :deficit_overflow
   expect ledger == before
 }
+
+// NOTES.md asks whether each of the next three is wanted.
+test "a station that comes back may match all that the others have sent since the last request" {
+  (is_asked, turns_in_a_row) = each((false, 1000), (true, 0))
+  var ledger = all_active([(1, 300)])
+  ledger.add_station(2, 300)
+  for _ in 0..1000 { _ = ledger.charge(1, lasting(243)) }
+  if is_asked { _ = ledger.choose_next() }
+  ledger.set_active(2, true)
+  for _ in 0..turns_in_a_row { expect serve(edit ledger, 243) == 2 }
+  expect serve(edit ledger, 243) == 1
+}
+
+test "a station that's charged while idle still owes all of it when it comes back" {
+  var ledger = all_active([(2, 300)])
+  ledger.add_station(1, 300)
+  for _ in 0..1000 { _ = ledger.charge(1, lasting(243)) }
+  for _ in 0..5000 { expect serve(edit ledger, 243) == 2 }
+  ledger.set_active(1, true)
+  for _ in 0..999 { expect serve(edit ledger, 243) == 2 }
+  expect serve(edit ledger, 243) == 1
+}
+
+test "a huge quantum can leave every request and every change of activity refused" {
+  var ledger = all_active([(1, 1 << 62), (2, 300)])
+  _ = ledger.charge(2, lasting(1000))
+  for _ in 0..2 { expect serve(edit ledger, 0) == 1 }
+  expect ledger.choose_next() fails :refill_overflow
+  expect ledger.set_active(each(1, 2), false) fails :deficit_overflow
+}
