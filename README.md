@@ -9,8 +9,9 @@ Each station has a *deficit*, in microseconds. A transmission raises it by
 
 When the access point asks whom to serve, each active station's deficit is lowered by its quantum,
 and the lowest is named. Whenever a station goes idle or becomes active, the active deficits all
-move by one amount, so that the last chosen one counts as zero and nobody holds credit. Use equal
-quanta for equal shares. NOTES.md has the reasons, and a warning about unequal ones.
+move by one amount, so that the deficit that won the last request counts as zero and nobody holds
+credit. Use equal quanta for equal shares. NOTES.md has the reasons, and a warning about unequal
+ones.
 
 ## The command
 
@@ -68,7 +69,8 @@ with an `airtime.Refusal`:
 | `refill_overflow` | A top-up would take a deficit below -2^63 |
 | `zero_rate`, `unknown_station`, `duplicate_station` | As named |
 
-`choose_next` and `set_active` visit every station, which takes about 10 µs with 2,007 of them.
+`choose_next` and `set_active` visit every station, even an idle one, which takes about 10 µs with
+2,007 of them. A station can't be removed.
 
 ## What's proved
 
@@ -96,10 +98,14 @@ transmission" here is the longest one in the run, with its retries.
   transmissions' worth of air for each other station. That goes for one that has just come back,
   and for those that it comes back to.
 
-These laws are in airtime/proved.stet, and tests reach each of their bounds. They stop in three
-places. They say nothing of a run in which a station is charged out of turn, as it may be in a log.
-The last two are false with unequal quanta (see NOTES.md). And a wait is bounded in airtime, not in
-requests, since a station that's charged nothing keeps its place.
+These laws are in airtime/proved.stet, and tests reach each of their bounds. Here is where they stop:
+
+- They say nothing of a run in which a station is charged out of turn, as it may be in a log.
+- The last two are false with unequal quanta (see NOTES.md).
+- For the last two, the run is the ledger's whole life. A charge out of turn, an unequal quantum or
+  a very long transmission still counts against them, however long ago it was.
+- A wait is bounded in airtime, not in requests, since a station that's charged nothing keeps its
+  place.
 
 Of the command, it's proved that a share is rounded to the nearest hundredth of a percent, with a
 half going up, and is never over 100%, and that its own indexes and lookups can't fail.
@@ -108,4 +114,5 @@ half going up, and is never over 100%, and that its own indexes and lookups can'
 
 The rest of the command: reading the log, feeding the ledger, and which numbers are printed and how.
 Its whole output and exit code are compared with a separate model's (src/model.tests), on drawn logs
-and on damaged copies of the demo. test/run.sh runs the built command with 2,007 stations.
+and on damaged copies of the demo. The demo is also tried with drawn mixes of line endings.
+test/run.sh runs the built command with 2,007 stations.
