@@ -10,8 +10,7 @@ Each station has a *deficit*, in microseconds. A transmission raises it by
 When the access point asks whom to serve, each active station's deficit is lowered by its quantum,
 and the lowest is named. Whenever a station goes idle or becomes active, the active deficits all
 move by one amount, so that the deficit that won the last request counts as zero and nobody holds
-credit. Use equal quanta for equal shares. NOTES.md has the reasons, and a warning about unequal
-ones.
+credit. Use equal quanta for equal shares. NOTES.md has a warning about unequal ones.
 
 ## The command
 
@@ -26,7 +25,8 @@ ones.
 
 With no file, or `-`, it reads standard input. A log has one event on each line, and `#` starts a
 comment. Lines end with LF or CR LF, and a lone CR in the middle of one is an error. Numbers are
-whole, from 0 to 2^64 - 1.
+whole, from 0 to 2^64 - 1. The last line needn't end with a line break, so a last number that's cut
+short can't be noticed: a preamble of `20` that's cut to `2` is read as 2.
 
 | Line | Meaning |
 |-|-|

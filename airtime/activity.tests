@@ -50,7 +50,7 @@ test "a change is refused if a deficit is too far above the baseline to be moved
   expect ledger == before
 }
 
-// NOTES.md asks whether each of the next three is wanted.
+// NOTES.md asks whether each of the next two is wanted.
 test "a station that comes back may match all that the others have sent since the last request" {
   (is_asked, turns_in_a_row) = each((false, 1000), (true, 0))
   var ledger = all_active([(1, 300)])

@@ -15,7 +15,7 @@ test "a slow station gets no more air than a fast one" {
   expect frames == [100, 4900]
 }
 
-// This follows from the spec's rule. NOTES.md asks whether it's wanted.
+// This follows from the spec's rule: a quantum isn't a weight.
 test "a quantum that's larger by more than a frame takes all of the air" {
   var ledger = all_active([(1, 300), (2, 600)])
   for _ in 0..1000 { expect serve(edit ledger, 243) == 2 }

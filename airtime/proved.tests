@@ -98,7 +98,7 @@ test "a station that's chosen and charged nothing is chosen again" {
   for _ in 0..100 { expect serve(edit ledger, 0) == 1 }
 }
 
-// So the law needs its equal quanta. NOTES.md asks whether this is wanted.
+// So the law needs its equal quanta.
 test "a station with the smaller quantum can win air by going idle" {
   (is_sly, frames) = each((false, 113), (true, 180))  // Every eighth turn, or every fifth.
   var ledger = all_active([(1, 300), (2, 600)])
