@@ -29,7 +29,7 @@ pub fn Ledger.set_active(edit self, number: StationNumber, is_active: Bool) fail
   }
 
   claim if fails { identical(self, old self) }
-  claim @stations.keys() == (old @stations).keys()
+  claim @stations.keys() == (old @stations).keys() and @allowance_us == old @allowance_us
 
   // A station that comes back brings no credit, and meets nobody who has saved any up.
   claim if succeeds and (old @stations)[number].is_active != is_active {

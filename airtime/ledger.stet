@@ -19,6 +19,10 @@ pub type Ledger {
 
   // The deficit that the last chosen station had when it was chosen. `set_active` moves it to zero.
   pub readonly baseline_us: Int = 0,
+
+  // How far from the front of the line a station may start when it becomes active. It grows to the
+  // largest single charge, so that a debt from one transmission is always owed in full.
+  pub readonly allowance_us: u64 = 20_000,
 }
   claim @total_airtime_us == sum_of_airtime(@stations)
 
@@ -46,7 +50,7 @@ pub type Ledger {
 spec fn sum_of_airtime(stations: Stations) -> Int { stations.values().sum(it => it.airtime_us) }
 
 pub fn Ledger.new() -> Ledger {
-  claim result.stations.is_empty()
+  claim result.stations.is_empty() and result.allowance_us == 20_000
 
   Ledger {}
 }
@@ -63,7 +67,7 @@ pub fn Ledger.add_station(edit self, number: StationNumber, quantum_us: u64) fai
   claim if (old @stations).has(number) { fails Refusal.duplicate_station } else { succeeds }
   claim if fails { identical(self, old self) }
   claim if succeeds { @stations.get(number) == Station { quantum_us } }
-  claim @differs_only_at(number, old self)
+  claim @differs_only_at(number, old self) and @allowance_us == old @allowance_us
 
   if @stations.has(number) { fail :duplicate_station }
   @stations[number] = Station { quantum_us }
@@ -90,6 +94,7 @@ pub fn Ledger.charge(edit self, number: StationNumber, sent: Transmission) -> u6
         and after.airtime_us == before.airtime_us + due
         and after.quantum_us == before.quantum_us
         and after.is_active == before.is_active
+        and @allowance_us == max(old @allowance_us, due)
     }
   } else {
     fails Refusal.unknown_station
@@ -108,5 +113,6 @@ pub fn Ledger.charge(edit self, number: StationNumber, sent: Transmission) -> u6
   station.deficit_us = deficit_us
   station.airtime_us += charge_us
   @total_airtime_us = total_us
+  @allowance_us = max(@allowance_us, charge_us)
   charge_us
 }

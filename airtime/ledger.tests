@@ -42,3 +42,19 @@ test "the total airtime can reach its limit, but not pass it" {
   expect ledger.charge(3, lasting(1)) fails :airtime_overflow
   expect ledger == before
 }
+
+test "the allowance is 20,000 µs, or the largest single charge to any station" {
+  var ledger = two_stations()
+  for _ in 0..3 { _ = ledger.charge(1, lasting(19_999)) }
+  expect ledger.allowance_us == 20_000
+  _ = ledger.charge(2, Transmission { ..lasting(12_000), retries: 2 })
+  _ = ledger.charge(1, lasting(30_000))
+  expect ledger.allowance_us == 36_000
+}
+
+test "a refused charge doesn't raise the allowance" {
+  var ledger = two_stations()
+  expect ledger.charge(3, lasting(50_000)) fails :unknown_station
+  expect ledger.charge(1, lasting(1 << 63)) fails :deficit_overflow
+  expect ledger.allowance_us == 20_000
+}

@@ -16,6 +16,8 @@ pub fn Ledger.choose_next(edit self) -> StationNumber? fails Refusal {
       == if result is some(chosen) { @stations[chosen].deficit_us } else { old @baseline_us }
   }
 
+  claim @allowance_us == old @allowance_us
+
   top_up(edit @stations)
   first = try first_in_line(@stations)
   @baseline_us = @stations[first].deficit_us
