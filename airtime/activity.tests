@@ -79,3 +79,20 @@ test "a huge quantum can leave every request and every change of activity refuse
   expect ledger.choose_next() fails :refill_overflow
   expect ledger.set_active(each(1, 2), false) fails :deficit_overflow
 }
+
+const office_frame = Transmission {
+  bits_per_second: 54_000_000,
+  frame_bytes: 1500,
+  retries: 0,
+  preamble_us: 20,
+}
+
+test "a station saves up no credit while another is sent frames without asking" {
+  var ledger = all_active([(1, 300)])
+  ledger.add_station(2, 300)
+  for _ in 0..250_000 { _ = ledger.charge(1, office_frame) }
+  ledger.set_active(2, true)
+  for _ in 0..83 { expect serve(edit ledger, 243) == 2 }
+  for turn in [1, 2, 1, 2] { expect serve(edit ledger, 243) == turn }
+  expect ledger.stations[1].airtime_us == 250_002 * 243
+}
