@@ -96,3 +96,36 @@ test "a station saves up no credit while another is sent frames without asking" 
   for turn in [1, 2, 1, 2] { expect serve(edit ledger, 243) == turn }
   expect ledger.stations[1].airtime_us == 250_002 * 243
 }
+
+type Few = u64 where it < 3
+type Event = mark(Few, Bool) | burst(Few, frames: u8, frame_us: u16) | ask
+
+// Station 0 becomes active after any events, and meets at least station 1. This also returns the
+// most turns of 243 µs that one station may get before another has any.
+fn after_arrival(events: [Event]) -> (Ledger, Int) {
+  var ledger = all_active([(0, 300), (1, 300), (2, 300)]), allowance_us = 20_000
+  for event in events {
+    match event {
+      :mark(number, is_active) => ledger.set_active(number, is_active)
+      :burst(number, frames, frame_us) => for _ in 0..frames {
+        _ = ledger.charge(number, lasting(frame_us))
+        allowance_us = max(allowance_us, Int(frame_us))
+      }
+      :ask => _ = ledger.choose_next()
+    }
+  }
+
+  ledger.set_active(0, false)
+  ledger.set_active(1, true)
+  ledger.set_active(0, true)
+  (ledger, allowance_us / 243 + 1)
+}
+
+test "whatever was charged before, a station that arrives soon gives way" (events: List<Event>) {
+  (start, most_turns) = after_arrival(events)
+  var ledger = start, turns = 0
+  while serve(edit ledger, 243) == 0 {
+    turns += 1
+    expect turns <= most_turns
+  }
+}

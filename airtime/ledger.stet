@@ -25,6 +25,7 @@ pub type Ledger {
   pub readonly allowance_us: u64 = 20_000,
 }
   claim @total_airtime_us == sum_of_airtime(@stations)
+  claim @allowance_us >= 20_000
 
   // An idle station never holds credit.
   claim every _, station in @stations { station.is_active or station.deficit_us >= 0 }
@@ -46,6 +47,27 @@ pub type Ledger {
         and (was.is_active or now.deficit_us >= was.deficit_us)
     }
   }
+
+  // Whatever was charged before, a station that becomes active can't shut the others out.
+  claim every pub method {
+    every number, now in @stations {
+      if now.is_active and not (old self).is_active(number) { @is_near_the_others(number) }
+    }
+  }
+
+spec fn Ledger.is_active(self, number: StationNumber) -> Bool {
+  @stations.get(number) is some(station) and station.is_active
+}
+
+// Whether a station is at most the allowance ahead of the lowest of the other active ones, if there
+// are any.
+spec fn Ledger.is_near_the_others(self, number: StationNumber) -> Bool {
+  own = @stations.get(number) else return false
+  is_alone = every other, it in @stations { other == number or not it.is_active }
+  is_alone or any other, it in @stations {
+    other != number and it.is_active and it.deficit_us <= own.deficit_us + @allowance_us
+  }
+}
 
 spec fn sum_of_airtime(stations: Stations) -> Int { stations.values().sum(it => it.airtime_us) }
 
