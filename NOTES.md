@@ -1,11 +1,9 @@
 # Notes
 
 ## Open questions
-4. **Should a charge that's out of turn be owed in full?** It is, without limit, so rules 5 to 7
-   don't cover it. A station that's charged for 1,000 frames while idle then waits until each
-   active station has had as much, however much later it comes back. And if the active stations have
-   sent 1,000 frames each since the last request, one that comes back gets 1,000 turns in a row. The
-   alternative is to cap a debt, and to start a station level with the lowest active deficit.
+1. **Should a charge to an idle station be owed in full?** It is, without limit. A station that's
+   charged for 1,000 frames while idle then waits until each active station has had as much, however
+   much later it comes back.
 
 ## Rules that must always hold
 1. No transmission is charged less than the time that its bytes took at its rate, rounded up to a

@@ -12,6 +12,15 @@ and the lowest is named. Whenever a station goes idle or becomes active, the act
 move by one amount, so that the deficit that won the last request counts as zero and nobody holds
 credit. Use equal quanta for equal shares. NOTES.md has a warning about unequal ones.
 
+A charge that's *out of turn*, because it isn't the chosen station's one transmission for a request,
+could leave a debt of any size. The *allowance* limits what that does to a station that arrives
+later. It's 20,000 µs, or the largest single charge so far, with its retries, if that's more. When a
+station goes idle or becomes active:
+
+- If the move above leaves the lowest active deficit over the allowance, they all move down further
+  by one amount, so that the lowest is exactly the allowance. That includes a station that's going
+  idle.
+
 ## The command
 
     $ stet build

@@ -3,21 +3,25 @@
 // Top-ups and charges seldom cancel out, so the active stations' deficits drift up or down
 // together, while an idle station's stands still. If it came back to that, it would have the air to
 // itself, or be shut out, until it had caught up. So the drift is taken out whenever a station
-// comes or goes.
+// comes or goes. Charges out of turn add to the drift without any request seeing them, so the
+// allowance limits what they can leave behind.
 
 part of airtime
 
 // Says whether a station has anything to send. If that's a change, every active deficit first moves
-// by the one amount that puts the baseline at zero.
+// by one amount, which puts the baseline at zero, or further if that leaves the lowest of them
+// above the allowance.
 pub fn Ledger.set_active(edit self, number: StationNumber, is_active: Bool) fails Refusal {
+  spec drift_us = (old self).drift_us()
+
   claim if (old @stations).get(number) is some(before) {
     if before.is_active == is_active {
       succeeds and identical(self, old self)
-    } else if has_room_to_rebase(old @stations, old @baseline_us) {
+    } else if has_room_to_rebase(old @stations, drift_us) {
       succeeds and @baseline_us == 0 and every other, was in old @stations {
         @stations.get(other) is some(now)
           and now.is_active == (if other == number { is_active } else { was.is_active })
-          and now.deficit_us == was.deficit_us - (if was.is_active { old @baseline_us } else { 0 })
+          and now.deficit_us == was.deficit_us - (if was.is_active { drift_us } else { 0 })
           and now.airtime_us == was.airtime_us
           and now.quantum_us == was.quantum_us
       }
@@ -39,24 +43,44 @@ pub fn Ledger.set_active(edit self, number: StationNumber, is_active: Bool) fail
   station = @stations.get(number) else fail :unknown_station
   if station.is_active == is_active { return }
 
-  rebase(edit @stations, @baseline_us)
+  rebase(edit @stations, @drift_us())
   @baseline_us = 0
   @stations[number].is_active = is_active
 }
 
-spec fn has_room_to_rebase(stations: Stations, baseline_us: Int) -> Bool {
+// How far the active deficits move down when a station comes or goes.
+fn Ledger.drift_us(self) -> Int {
+  claim result >= @baseline_us
+
+  // It's enough to bring the lowest within the allowance.
+  claim if (any _, it in @stations { it.is_active }) {
+    any _, it in @stations { it.is_active and it.deficit_us - result <= @allowance_us }
+  }
+
+  // It only goes past the baseline to put the lowest at exactly the allowance.
+  claim if result > @baseline_us {
+    (any _, it in @stations { it.is_active }) and every _, it in @stations {
+      if it.is_active { it.deficit_us - result >= @allowance_us }
+    }
+  }
+
+  first = first_in_line(@stations) else return @baseline_us
+  Int(max(i128(@baseline_us), i128(@stations[first].deficit_us) - @allowance_us))
+}
+
+spec fn has_room_to_rebase(stations: Stations, drift_us: Int) -> Bool {
   every _, station in stations {
     if station.is_active {
-      Int.min_value() <= station.deficit_us - baseline_us <= Int.max_value()
+      Int.min_value() <= station.deficit_us - drift_us <= Int.max_value()
     }
   }
 }
 
-fn rebase(edit stations: Stations, baseline_us: Int) {
-  claim if has_room_to_rebase(old stations, baseline_us) {
+fn rebase(edit stations: Stations, drift_us: Int) {
+  claim if has_room_to_rebase(old stations, drift_us) {
     succeeds and every number, was in old stations {
       stations.get(number) is some(now)
-        and now.deficit_us == was.deficit_us - (if was.is_active { baseline_us } else { 0 })
+        and now.deficit_us == was.deficit_us - (if was.is_active { drift_us } else { 0 })
         and now.differs_only_in_deficit(was)
     }
   } else {
@@ -66,11 +90,11 @@ fn rebase(edit stations: Stations, baseline_us: Int) {
   claim stations.keys() == (old stations).keys()
   claim sum_of_airtime(stations) == sum_of_airtime(old stations)
 
-  if stations.any((_, it) => it.is_active and it.deficit_us.checked_sub(baseline_us) is none) {
+  if stations.any((_, it) => it.is_active and it.deficit_us.checked_sub(drift_us) is none) {
     fail Refusal.deficit_overflow
   }
 
   for _, edit station in stations {
-    if station.is_active { station.deficit_us -= baseline_us }
+    if station.is_active { station.deficit_us -= drift_us }
   }
 }

@@ -50,9 +50,8 @@ test "a change is refused if a deficit is too far above the baseline to be moved
   expect ledger == before
 }
 
-// NOTES.md asks whether each of the next two is wanted.
-test "a station that comes back may match all that the others have sent since the last request" {
-  (is_asked, turns_in_a_row) = each((false, 1000), (true, 0))
+test "a station that comes back matches the others' frames since the last request, to a limit" {
+  (is_asked, turns_in_a_row) = each((false, 83), (true, 0))
   var ledger = all_active([(1, 300)])
   ledger.add_station(2, 300)
   for _ in 0..1000 { _ = ledger.charge(1, lasting(243)) }
@@ -62,6 +61,7 @@ test "a station that comes back may match all that the others have sent since th
   expect serve(edit ledger, 243) == 1
 }
 
+// NOTES.md asks whether this is wanted.
 test "a station that's charged while idle still owes all of it when it comes back" {
   var ledger = all_active([(2, 300)])
   ledger.add_station(1, 300)
@@ -95,6 +95,17 @@ test "a station saves up no credit while another is sent frames without asking" 
   for _ in 0..83 { expect serve(edit ledger, 243) == 2 }
   for turn in [1, 2, 1, 2] { expect serve(edit ledger, 243) == turn }
   expect ledger.stations[1].airtime_us == 250_002 * 243
+}
+
+test "the lowest active deficit is moved to the allowance only if it's above it" {
+  (owed_us, kept_us) = each((19_999, 19_999), (20_000, 20_000), (20_001, 20_000))
+  var ledger = all_active([(1, 300), (2, 300)])
+  ledger.add_station(3, 300)
+  for us in [10_000, owed_us - 10_000] { _ = ledger.charge(1, lasting(u64(us))) }
+  for _ in 0..5 { _ = ledger.charge(2, lasting(10_000)) }
+  (number, is_active) = each((1, false), (2, false), (3, true))
+  ledger.set_active(u64(number), is_active)
+  expect deficits(ledger) == [kept_us, kept_us + 50_000 - owed_us, 0]
 }
 
 type Few = u64 where it < 3

@@ -40,7 +40,13 @@ type Step = add(Few, Amount) | send(Few, Amount) | mark(Few, Bool) | ask
 
 // The model works in numbers too wide to overflow, and only afterward looks at whether they fit.
 data Account { number: u64, quantum: i128, is_active: Bool, deficit: i128, airtime: i128 }
-data Model { accounts: List<Account> = [], baseline: i128 = 0, answer: u64? = none }
+
+data Model {
+  accounts: List<Account> = [],
+  baseline: i128 = 0,
+  largest: i128 = 0,
+  answer: u64? = none,
+}
 
 fn Model.position(self, number: u64) -> Int {
   @accounts.find_where(it => it.number == number) else fail Refusal.unknown_station
@@ -63,6 +69,7 @@ fn Model.after(take self, step: Step) -> Model {
       at = next.position(number)
       next.accounts[at].deficit += amount.us()
       next.accounts[at].airtime += amount.us()
+      next.largest = max(next.largest, i128(amount.us()))
       next.answer = amount.us()
     }
     :mark(number, is_active) => {
@@ -70,6 +77,12 @@ fn Model.after(take self, step: Step) -> Model {
       if next.accounts[at].is_active == is_active { return next }
       for edit it in next.accounts {
         if it.is_active { it.deficit -= next.baseline }
+      }
+
+      allowance = max(next.largest, 20_000)
+      lowest = next.accounts.filter(it => it.is_active).map(it => it.deficit).min() else 0
+      for edit it in next.accounts {
+        if it.is_active and lowest > allowance { it.deficit -= lowest - allowance }
       }
 
       next.baseline = 0

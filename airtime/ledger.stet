@@ -17,7 +17,8 @@ pub type Ledger {
   pub readonly stations: Stations = Map(),
   pub readonly total_airtime_us: u64 = 0,
 
-  // The deficit that the last chosen station had when it was chosen. `set_active` moves it to zero.
+  // The deficit that the last chosen station had when it was chosen. `set_active` resets it to
+  // zero.
   pub readonly baseline_us: Int = 0,
 
   // How far from the front of the line a station may start when it becomes active. It grows to the

@@ -84,6 +84,81 @@ test "each refusal stops the replay, and is named" with scenarios {
   })
 }
 
+// Frames of 8 Mbit/s with no retries or preamble, so that each is charged its size.
+fn frames(number: u64, sizes: [u64]) -> Text {
+  sizes.map(size => "tx {number} 8000000 {size} 0 0\n").join("")
+}
+
+fn expect_report(input: Str, report: Str) {
+  with_tool(() => {
+    expect run_command("", input: input) == CommandResult { stdout: "{report}\n" }
+  })
+}
+
+const two_stations = "station 1 300\nstation 2 300\n"
+const three_stations = "{two_stations}station 3 300\n"
+
+test "frames that were sent without asking are only owed up to the allowance" with scenarios {
+  turns = "next\n{frames(2, [10_000])}".repeat(2)
+  report = """
+    station  airtime_us   share  deficit_us
+          1       50000  71.43%       19100
+          2       20000  28.57%       19100
+
+    served: 2 2 1
+    """
+  expect_report("{two_stations}active 1\n{frames(1, [10_000; 5])}active 2\n{turns}next\n", report)
+}
+
+test "the active stations keep their gaps when one goes idle" with scenarios {
+  opening = "{three_stations}active 1\nactive 2\nactive 3\nnext\n"
+  sent = frames(1, [10_000; 3]) + frames(2, [10_000; 7]) + frames(3, [10_000; 4])
+  report = """
+    station  airtime_us   share  deficit_us
+          1       35000  24.14%       25000
+          2       70000  48.28%       60000
+          3       40000  27.59%       30000
+
+    served: 1
+    """
+  expect_report("{opening}{sent}idle 3\n{frames(1, [5000])}active 2\n", report)
+}
+
+test "nothing is forgiven to stations that send in turn" with scenarios {
+  opening = "{two_stations}active 1\nactive 2\nnext\n{frames(1, [12_000])}"
+  visits = "next\n{frames(2, [4000])}idle 2\nactive 2\n".repeat(3)
+  report = """
+    station  airtime_us   share  deficit_us
+          1       12000  50.00%        3700
+          2       12000  50.00%        3700
+
+    served: 1 2 2 2 1
+    """
+  expect_report("{opening}{visits}next\n", report)
+}
+
+const huge: u64 = 1 << 62
+
+test "a deficit only has to fit after the whole move" with scenarios {
+  opening = "station 1 {huge}\nstation 2 300\nactive 1\nnext\n"
+  report = """
+    station           airtime_us    share           deficit_us
+          1  9223372036854775813  100.00%  4611686018427387904
+          2                    0    0.00%                    0
+
+    served: 1
+    """
+  expect_report("{opening}{frames(1, [huge, huge, 5])}active 2\n", report)
+}
+
+test "a deficit that doesn't fit after the whole move is refused" with scenarios {
+  opening = "station 1 {huge}\nstation 2 {huge}\nactive 1\nactive 2\nnext\n"
+  with_tool(() => {
+    expect run_command("", input: "{opening}{frames(2, [huge, huge])}idle 1\n")
+      == stopped_with("line 8: {airtime.Refusal.deficit_overflow}")
+  })
+}
+
 test "a missing log, and help" with scenarios {
   with_tool(() => {
     expect run_command("x")

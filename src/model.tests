@@ -9,7 +9,7 @@ import ./capture { BadLine }
 const most = i128(u64.max_value())
 
 // The ledger stores deficits, and moves them when a station comes or goes. This stores how far each
-// station is behind the front of the line, which coming and going never touches.
+// station is behind the front of the line, which coming and going only cuts to the allowance.
 data Account {
   number: i128,
   quantum: i128,
@@ -18,7 +18,12 @@ data Account {
   airtime: i128 = 0,
 }
 
-pub type Model { accounts: List<Account> = [], front: i128 = 0, served: Text = "" }
+pub type Model {
+  accounts: List<Account> = [],
+  front: i128 = 0,
+  charges: List<i128> = [],
+  served: Text = "",
+}
 
 pub fn Model.new() -> Model { Model {} }
 
@@ -58,6 +63,7 @@ pub fn Model.after(self, line: [u8]) -> Model {
       us = charge(fields[1], fields[2], fields[3], fields[4])
       next.accounts[at].debt += us
       next.accounts[at].airtime += us
+      next.charges.push(us)
     }
     "next" => {
       _ = numbers(words, 0, :bad_next)
@@ -119,7 +125,14 @@ fn Model.deficit(self, account: Account) -> i128 {
 
 fn Model.mark(edit self, number: i128, is_active: Bool) {
   at = @position(number)
-  if @accounts[at].is_active != is_active { @front = 0 }
+  if @accounts[at].is_active == is_active { return }
+  allowance = max(@charges.max() else 0, 20_000)
+  least_debt = @accounts.filter(it => it.is_active).map(it => it.debt).min() else 0
+  for edit it in @accounts {
+    if it.is_active { it.debt -= max(least_debt - allowance, 0) }
+  }
+
+  @front = 0
   @accounts[at].is_active = is_active
 }
 
