@@ -97,6 +97,19 @@ test "a station saves up no credit while another is sent frames without asking" 
   expect ledger.stations[1].airtime_us == 250_002 * 243
 }
 
+test "a backup that's sent to an idle station doesn't shut it out later" {
+  (frames_between, turns_in_a_row) = each((0, 83), (5000, 82))  // Station 1 may owe its last frame.
+  var ledger = all_active([(1, 300)])
+  ledger.add_station(2, 300)
+  for _ in 0..250_000 { _ = ledger.charge(2, office_frame) }
+  for _ in 0..frames_between { expect serve(edit ledger, 243) == 1 }
+  expect ledger.stations[2].deficit_us == 250_000 * 243
+  ledger.set_active(2, true)
+  for _ in 0..turns_in_a_row { expect serve(edit ledger, 243) == 1 }
+  for turn in [2, 1, 2, 1] { expect serve(edit ledger, 243) == turn }
+  expect ledger.stations[2].airtime_us == 250_002 * 243
+}
+
 test "the lowest active deficit is moved to the allowance only if it's above it" {
   (owed_us, kept_us) = each((19_999, 19_999), (20_000, 20_000), (20_001, 20_000))
   var ledger = all_active([(1, 300), (2, 300)])
