@@ -153,3 +153,12 @@ test "whatever was charged before, a station that arrives soon gives way" (event
     expect turns <= most_turns
   }
 }
+
+test "whatever was charged before, a station that arrives is soon served" (events: List<Event>) {
+  (start, most_turns) = after_arrival(events)
+  var ledger = start, turns = [0, 0, 0]
+  while turns[0] == 0 {
+    turns[Int(serve(edit ledger, 243))] += 1
+    expect turns.all(it => it <= most_turns)
+  }
+}

@@ -49,7 +49,8 @@ pub type Ledger {
     }
   }
 
-  // Whatever was charged before, a station that becomes active can't shut the others out.
+  // Whatever was charged before, a station that becomes active can't shut the others out, or be
+  // shut out by them.
   claim every pub method {
     every number, now in @stations {
       if now.is_active and not (old self).is_active(number) { @is_near_the_others(number) }
@@ -60,14 +61,20 @@ spec fn Ledger.is_active(self, number: StationNumber) -> Bool {
   @stations.get(number) is some(station) and station.is_active
 }
 
-// Whether a station is at most the allowance ahead of the lowest of the other active ones, if there
-// are any.
+// Whether a station is within the allowance of the lowest of the other active ones, if there are
+// any.
 spec fn Ledger.is_near_the_others(self, number: StationNumber) -> Bool {
   own = @stations.get(number) else return false
   is_alone = every other, it in @stations { other == number or not it.is_active }
-  is_alone or any other, it in @stations {
+  is_not_far_ahead = any other, it in @stations {
     other != number and it.is_active and it.deficit_us <= own.deficit_us + @allowance_us
   }
+
+  is_not_far_behind = every _, it in @stations {
+    if it.is_active { own.deficit_us <= it.deficit_us + @allowance_us }
+  }
+
+  is_alone or (is_not_far_ahead and is_not_far_behind)
 }
 
 spec fn sum_of_airtime(stations: Stations) -> Int { stations.values().sum(it => it.airtime_us) }
