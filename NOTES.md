@@ -1,9 +1,7 @@
 # Notes
 
 ## Open questions
-1. **Should a charge to an idle station be owed in full?** It is, without limit. A station that's
-   charged for 1,000 frames while idle then waits until each active station has had as much, however
-   much later it comes back.
+None.
 
 ## Rules that must always hold
 1. No transmission is charged less than the time that its bytes took at its rate, rounded up to a
@@ -12,7 +10,7 @@
    changes nothing.
 3. Each request tops up every active station by its quantum, and then names the active station with
    the lowest deficit. A tie goes to the lowest station number.
-4. An idle station never gains credit.
+4. No airtime is ever taken off a station's account, and an idle station never gains credit.
 5. A slow station can't crowd out a fast one: stations that have equal quanta, start level (with
    equal deficits), stay active and are served as the ledger says are never more than one
    transmission apart in the airtime that they get from then on.
@@ -20,11 +18,15 @@
    the ledger says, no station gains more than two transmissions on one that stays active.
 7. Nobody is shut out: on the same terms, an active station never waits for more airtime than two
    transmissions for each other station, whether it or another has just come back.
+8. Whatever was charged before, in turn or not, a station that becomes active starts within the
+   allowance of the lowest deficit among the other active stations, ahead or behind. The allowance is
+   20,000 µs, or the largest single charge that the ledger has made, if that's more.
+9. With equal quanta and no charge out of turn, the allowance forgives nothing.
 
 ## Other rules
 - A deficit is a debt: a charge raises it, a top-up lowers it, and below zero it's credit.
 - When a station goes idle or becomes active, the active deficits move together, so that the last
-  chosen deficit is at zero. That changes nobody's place in the line.
+  chosen deficit is at zero, or further as the allowance requires. They keep their gaps.
 - A quantum isn't a weight. One that's larger by 100 µs is worth 100 µs more air per request, and if
   that's more than a transmission takes, the other station is never served. If it's less, the other
   station can win air by going idle at the right times.

@@ -20,6 +20,11 @@ station goes idle or becomes active:
 - If the move above leaves the lowest active deficit over the allowance, they all move down further
   by one amount, so that the lowest is exactly the allowance. That includes a station that's going
   idle.
+- If the station is becoming active, and its own deficit is over the allowance, it becomes the
+  allowance.
+
+Nothing else is forgiven. A station that stays idle shows its whole debt, stations that stay active
+keep their gaps, and airtimes and shares count every charge in full.
 
 ## The command
 
@@ -67,14 +72,14 @@ fn main() {
 }
 ```
 
-`ledger.stations` and `ledger.total_airtime_us` can be read at any time. A call that's refused fails
-with an `airtime.Refusal`:
+`ledger.stations`, `ledger.total_airtime_us` and `ledger.allowance_us` can be read at any time. A
+call that's refused fails with an `airtime.Refusal`:
 
 | Refusal | When |
 |-|-|
 | `charge_overflow` | One charge is more than 2^64 - 1 |
 | `airtime_overflow` | The total airtime would be more than 2^64 - 1 |
-| `deficit_overflow` | A deficit would rise above 2^63 - 1 |
+| `deficit_overflow` | A deficit would be above 2^63 - 1 after a charge, or after the whole of a move |
 | `refill_overflow` | A top-up would take a deficit below -2^63 |
 | `zero_rate`, `unknown_station`, `duplicate_station` | As named |
 
@@ -92,7 +97,10 @@ Of the library, for all inputs:
 - A request tops up each active station by exactly its quantum. It names the active station with the
   lowest deficit, with a tie going to the lowest number, and names nobody only if all are idle.
 - An idle station is never topped up, never holds credit, and comes back with none. No call takes
-  any debt off it.
+  any debt off a station that stays idle, or any airtime off any station.
+- The allowance, and what happens when a station goes idle or becomes active, are exactly as above.
+- Whatever was charged before, in turn or not, a station that becomes active starts within the
+  allowance of the lowest deficit among the other active stations, ahead or behind.
 
 Of runs of any length, in which only the chosen station sends, at most once for each request.
 Stations may be added, go idle and come back at any point, and any call may be refused. "A

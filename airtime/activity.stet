@@ -10,7 +10,7 @@ part of airtime
 
 // Says whether a station has anything to send. If that's a change, every active deficit first moves
 // by one amount, which puts the baseline at zero, or further if that leaves the lowest of them
-// above the allowance.
+// above the allowance. A station that becomes active then owes at most the allowance.
 pub fn Ledger.set_active(edit self, number: StationNumber, is_active: Bool) fails Refusal {
   spec drift_us = (old self).drift_us()
 
@@ -21,7 +21,14 @@ pub fn Ledger.set_active(edit self, number: StationNumber, is_active: Bool) fail
       succeeds and @baseline_us == 0 and every other, was in old @stations {
         @stations.get(other) is some(now)
           and now.is_active == (if other == number { is_active } else { was.is_active })
-          and now.deficit_us == was.deficit_us - (if was.is_active { drift_us } else { 0 })
+          and now.deficit_us
+            == (if was.is_active {
+              was.deficit_us - drift_us
+            } else if other == number {
+              min(was.deficit_us, @allowance_us)
+            } else {
+              was.deficit_us
+            })
           and now.airtime_us == was.airtime_us
           and now.quantum_us == was.quantum_us
       }
@@ -45,7 +52,12 @@ pub fn Ledger.set_active(edit self, number: StationNumber, is_active: Bool) fail
 
   rebase(edit @stations, @drift_us())
   @baseline_us = 0
-  @stations[number].is_active = is_active
+
+  edit changed = @stations[number]
+  changed.is_active = is_active
+  if is_active {
+    changed.deficit_us = Int(min(i128(changed.deficit_us), i128(@allowance_us)))
+  }
 }
 
 // How far the active deficits move down when a station comes or goes.

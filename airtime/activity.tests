@@ -61,14 +61,13 @@ test "a station that comes back matches the others' frames since the last reques
   expect serve(edit ledger, 243) == 1
 }
 
-// NOTES.md asks whether this is wanted.
-test "a station that's charged while idle still owes all of it when it comes back" {
+test "a station that's charged while idle owes the allowance when it comes back" {
   var ledger = all_active([(2, 300)])
   ledger.add_station(1, 300)
   for _ in 0..1000 { _ = ledger.charge(1, lasting(243)) }
   for _ in 0..5000 { expect serve(edit ledger, 243) == 2 }
   ledger.set_active(1, true)
-  for _ in 0..999 { expect serve(edit ledger, 243) == 2 }
+  for _ in 0..82 { expect serve(edit ledger, 243) == 2 }
   expect serve(edit ledger, 243) == 1
 }
 

@@ -85,6 +85,10 @@ fn Model.after(take self, step: Step) -> Model {
         if it.is_active and lowest > allowance { it.deficit -= lowest - allowance }
       }
 
+      if is_active and next.accounts[at].deficit > allowance {
+        next.accounts[at].deficit = allowance
+      }
+
       next.baseline = 0
       next.accounts[at].is_active = is_active
     }

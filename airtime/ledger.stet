@@ -37,7 +37,8 @@ pub type Ledger {
   }
 
   // These bind any method that's added later, too. A refusal changes nothing, no airtime ever goes
-  // down, as it would by wrapping, and nothing takes any debt off an idle station.
+  // down, as it would by wrapping, and nothing takes any debt off a station that stays idle. One
+  // that becomes active keeps its debt up to the allowance.
   claim every pub method {
     if fails { identical(self, old self) }
   }
@@ -45,7 +46,9 @@ pub type Ledger {
     every number, was in old @stations {
       @stations.get(number) is some(now)
         and now.airtime_us >= was.airtime_us
-        and (was.is_active or now.deficit_us >= was.deficit_us)
+        and (was.is_active
+          or now.deficit_us >= was.deficit_us
+          or (now.is_active and now.deficit_us == @allowance_us))
     }
   }
 

@@ -95,7 +95,7 @@ spec fn Step.is_within(self, quantum_us: u64, longest_us: u64) -> Bool {
   }
 }
 
-// How far a station is behind the front of the line, or would be if it came back now.
+// How far a station is behind the front of the line, or would be if it came back owing it all.
 spec fn debt(ledger: Ledger, number: StationNumber) -> Int {
   station = ledger.stations.get(number) else return 0
   station.deficit_us - if station.is_active { ledger.baseline_us } else { 0 }
@@ -107,11 +107,13 @@ spec fn paid_off(before: Ledger, after: Ledger, number: StationNumber) -> Int {
 }
 
 // The quanta are equal, and nobody is more than one transmission in debt, because only a station
-// with no debt is given a turn.
+// with no debt is given a turn. So no debt is over the allowance either.
 spec fn AccessPoint.is_in_order(self, quantum_us: u64, longest_us: u64) -> Bool {
   (if @turn is some(chosen) { debt(@ledger, chosen) == 0 })
     and every number, station in @ledger.stations {
-      station.quantum_us == quantum_us and debt(@ledger, number) <= longest_us
+      station.quantum_us == quantum_us
+        and debt(@ledger, number) <= longest_us
+        and debt(@ledger, number) <= @ledger.allowance_us
     }
 }
 

@@ -110,6 +110,50 @@ test "frames that were sent without asking are only owed up to the allowance" wi
   expect_report("{two_stations}active 1\n{frames(1, [10_000; 5])}active 2\n{turns}next\n", report)
 }
 
+test "frames that were sent to an idle station are only owed up to the allowance" with scenarios {
+  turns = "next\n{frames(1, [10_000])}".repeat(3)
+  report = """
+    station  airtime_us   share  deficit_us
+          1       30000  37.50%       28800
+          2       50000  62.50%       18800
+
+    served: 1 1 1 2
+    """
+  expect_report("{two_stations}active 1\n{frames(2, [10_000; 5])}active 2\n{turns}next\n", report)
+}
+
+test "a debt is kept whole up to the allowance, and while its station stays idle" with scenarios {
+  opening = "{three_stations}station 4 300\nstation 5 300\nactive 1\n"
+  sent = frames(2, [10_000, 9999])
+    + frames(3, [10_000; 2])
+    + frames(4, [10_000, 10_001])
+    + frames(5, [10_000; 3])
+  report = """
+    station  airtime_us   share  deficit_us
+          1           0   0.00%           0
+          2       19999  22.22%       19999
+          3       20000  22.22%       20000
+          4       20001  22.22%       20000
+          5       30000  33.33%       30000
+
+    served:
+    """
+  expect_report("{opening}{sent}active 2\nactive 3\nactive 4\nidle 5\n", report)
+}
+
+test "one station's long charge, with its retries, raises the allowance for all" with scenarios {
+  sent = "tx 3 8000000 12000 2 0\n{frames(1, [10_000; 5])}{frames(2, [10_000; 4])}"
+  report = """
+    station  airtime_us   share  deficit_us
+          1       50000  39.68%       35700
+          2       40000  31.75%       35700
+          3       36000  28.57%       36000
+
+    served: 1
+    """
+  expect_report("{three_stations}active 1\n{sent}active 2\nnext\n", report)
+}
+
 test "the active stations keep their gaps when one goes idle" with scenarios {
   opening = "{three_stations}active 1\nactive 2\nactive 3\nnext\n"
   sent = frames(1, [10_000; 3]) + frames(2, [10_000; 7]) + frames(3, [10_000; 4])

@@ -132,6 +132,7 @@ fn Model.mark(edit self, number: i128, is_active: Bool) {
     if it.is_active { it.debt -= max(least_debt - allowance, 0) }
   }
 
+  if is_active { @accounts[at].debt = min(@accounts[at].debt, allowance) }
   @front = 0
   @accounts[at].is_active = is_active
 }
