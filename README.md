@@ -114,12 +114,14 @@ transmission" here is the longest one in the run, with its retries.
 - **Nobody is shut out.** If all quanta are equal, an active station waits for at most two
   transmissions' worth of air for each other station. That goes for one that has just come back,
   and for those that it comes back to.
+- **Nothing is forgiven.** If all quanta are equal, the allowance takes no debt off any station.
 
 These laws are in airtime/proved.stet, and tests reach each of their bounds. Here is where they stop:
 
-- They say nothing of a run in which a station is charged out of turn, as it may be in a log.
-- The last two are false with unequal quanta (see NOTES.md).
-- For the last two, the run is the ledger's whole life. A charge out of turn, an unequal quantum or
+- They say nothing of a run in which a station is charged out of turn, as it may be in a log. The
+  allowance still holds there, but the turns that it comes to are only tested.
+- The last three are false with unequal quanta (see NOTES.md).
+- For the last three, the run is the ledger's whole life. A charge out of turn, an unequal quantum or
   a very long transmission still counts against them, however long ago it was.
 - A wait is bounded in airtime, not in requests, since a station that's charged nothing keeps its
   place.

@@ -117,11 +117,15 @@ spec fn AccessPoint.is_in_order(self, quantum_us: u64, longest_us: u64) -> Bool 
     }
 }
 
-// One step of the next law. Debt is only ever paid off by the same amount for all who are active.
+// One step of the next laws. Debt is only ever paid off by the same amount for all who are active.
 fn AccessPoint.take_fair_step(edit self, step: Step, quantum_us: u64, longest_us: u64) {
   proved require @is_in_order(quantum_us, longest_us) and step.is_within(quantum_us, longest_us)
 
   claim @is_in_order(quantum_us, longest_us)
+  claim if step is :set_active(_, _) {
+    every number: StationNumber { debt(@ledger, number) == debt(old @ledger, number) }
+  }
+
   claim every stayer: StationNumber {
     if is_active(old @ledger, stayer) and step != :set_active(stayer, false) {
       is_active(@ledger, stayer) and every other: StationNumber {
@@ -134,6 +138,31 @@ fn AccessPoint.take_fair_step(edit self, step: Step, quantum_us: u64, longest_us
 }
 
 pub data Stretch { before: Ledger, after: Ledger }
+
+// The allowance forgives nothing that was charged in turn. Give a new ledger any history with equal
+// quanta. If a station then goes idle or becomes active, every station owes just what it did.
+pub fn nothing_in_turn_is_forgiven(
+  history: [Step],
+  number: StationNumber,
+  is_now_active: Bool,
+  quantum_us: u64,
+  longest_us: u64,
+) -> Stretch {
+  proved require every step in history { step.is_within(quantum_us, longest_us) }
+
+  claim every other: StationNumber { debt(result.after, other) == debt(result.before, other) }
+
+  var point = AccessPoint { ledger: Ledger.new() }
+  for step in history {
+    invariant point.is_in_order(quantum_us, longest_us)
+
+    point.take_fair_step(step, quantum_us, longest_us)
+  }
+
+  before = copy point.ledger
+  point.take_fair_step(:set_active(number, is_now_active), quantum_us, longest_us)
+  Stretch { before, after: point.ledger }
+}
 
 // Nobody wins air by going idle and coming back. Give a new ledger any history, and then any more
 // steps, with equal quanta throughout. If `stayer` is active for all of those steps, no station

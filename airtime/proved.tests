@@ -43,6 +43,13 @@ test "a run carries on after a refusal, and while another station comes and goes
 
 const two_stations: List<Step> = [:add(1, 300), :add(2, 300), :set_active(2, true)]
 
+test "a transmission in turn is owed in full, however long it is" {
+  frame_us: u64 = each(900, 20_001, 5_000_000)
+  history = two_stations + turns([frame_us]) + [Step.set_active(2, false)]
+  after = nothing_in_turn_is_forgiven(history, 2, true, 300, frame_us).after
+  expect after.stations[2].is_active and after.stations[2].deficit_us == Int(frame_us)
+}
+
 test "a station that comes back gains one transmission if it starts level, and two at most" {
   steps = [Step.set_active(1, true)] + turns([900, 900, 900])
   level = coming_back_wins_no_air(two_stations, steps[..3], 2, 300, 900)
