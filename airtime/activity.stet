@@ -76,8 +76,28 @@ fn Ledger.drift_us(self) -> Int {
     }
   }
 
-  first = first_in_line(@stations) else return @baseline_us
-  Int(max(i128(@baseline_us), i128(@stations[first].deficit_us) - @allowance_us))
+  var least_us: Int? = none
+  for _, station in @stations {
+    invariant if least_us is some(least) {
+      least > @baseline_us
+        and any _, it in @stations { it.is_active and it.deficit_us - least == @allowance_us }
+    }
+
+    invariant every seen, it in @stations {
+      if it.is_active and not _rest.has(seen) {
+        least_us is some(least) and it.deficit_us - least >= @allowance_us
+      }
+    }
+
+    if not station.is_active { continue }
+    needed_us = i128(station.deficit_us) - @allowance_us
+
+    // While charges are in turn, the first active station settles it.
+    if needed_us <= @baseline_us { return @baseline_us }
+    least_us = min(Int(needed_us), least_us else Int(needed_us))
+  }
+
+  least_us else @baseline_us
 }
 
 spec fn has_room_to_rebase(stations: Stations, drift_us: Int) -> Bool {
