@@ -134,4 +134,4 @@ half going up, and is never over 100%, and that its own indexes and lookups can'
 The rest of the command: reading the log, feeding the ledger, and which numbers are printed and how.
 Its whole output and exit code are compared with a separate model's (src/model.tests), on drawn logs
 and on damaged copies of the demo. The demo is also tried with drawn mixes of line endings.
-test/run.sh runs the built command with 2,007 stations.
+test/run.sh runs the built command with 2,007 stations, and with 250,000 frames out of turn.

@@ -52,6 +52,26 @@ awk 'BEGIN {
 expect_exit 0 "$PROGRAM" restless.log
 cmp expected out
 
+# 250,000 frames out of turn, to the active station or to the idle one. When both are active, the one
+# that had none gets 83 turns, and then they share.
+for charged in 1 2; do
+  awk -v charged=$charged -v other=$((3 - charged)) 'BEGIN {
+    print "station 1 300\nstation 2 300\nactive 1"
+    for (i = 0; i < 250000; i++) print "tx", charged, 54000000, 1500, 0, 20
+    print "active 2"
+    printf "served:" > "expected"
+    for (i = 0; i < 183; i++) {
+      n = (i < 83 || i % 2 == 0) ? other : charged
+      print "next\ntx", n, 54000000, 1500, 0, 20
+      printf " %d", n > "expected"
+    }
+    print "" > "expected"
+  }' > backlog.log
+  expect_exit 0 "$PROGRAM" backlog.log
+  tail -n 1 out | cmp expected -
+  expect_text out "$charged    $((250050 * 243))"
+done
+
 printf 'station 1 300\ntx 1 1 18446744073709551615 0 0\n' > overflow.log
 expect_exit 1 "$PROGRAM" < overflow.log
 expect_text err 'line 2: charge_overflow'
