@@ -27,6 +27,8 @@ None.
 - A deficit is a debt: a charge raises it, a top-up lowers it, and below zero it's credit.
 - When a station goes idle or becomes active, the active deficits move together, so that the last
   chosen deficit is at zero, or further as the allowance requires. They keep their gaps.
+- The allowance never shrinks. It only acts when a station goes idle or becomes active, so one that
+  stays active owes the others its whole gap, and can cut that by going idle and coming back.
 - A quantum isn't a weight. One that's larger by 100 µs is worth 100 µs more air per request, and if
   that's more than a transmission takes, the other station is never served. If it's less, the other
   station can win air by going idle at the right times.

@@ -118,11 +118,12 @@ transmission" here is the longest one in the run, with its retries.
 
 These laws are in airtime/proved.stet, and tests reach each of their bounds. Here is where they stop:
 
-- They say nothing of a run in which a station is charged out of turn, as it may be in a log. The
-  allowance still holds there, but the turns that it comes to are only tested.
+- They say nothing of a run in which a station is charged out of turn, as it may be in a log. There
+  it's proved how far from the others a station starts. How many turns that comes to is only tested.
 - The last three are false with unequal quanta (see NOTES.md).
-- For the last three, the run is the ledger's whole life. A charge out of turn, an unequal quantum or
-  a very long transmission still counts against them, however long ago it was.
+- For the last three, the run is the ledger's whole life. A charge out of turn or an unequal quantum
+  still counts against them, and a very long transmission still widens their bounds, however long ago
+  it was.
 - A wait is bounded in airtime, not in requests, since a station that's charged nothing keeps its
   place.
 
