@@ -11,17 +11,28 @@ None.
 3. Each request tops up every active station by its quantum, and then names the active station with
    the lowest deficit. A tie goes to the lowest station number.
 4. No airtime is ever taken off a station's account, and an idle station never gains credit.
-5. A slow station can't crowd out a fast one: stations that have equal quanta, start level (with
-   equal deficits), stay active and are served as the ledger says are never more than one
-   transmission apart in the airtime that they get from then on.
-6. Nobody wins air by going idle and coming back: if all quanta are equal and stations are served as
-   the ledger says, no station gains more than two transmissions on one that stays active.
-7. Nobody is shut out: on the same terms, an active station never waits for more airtime than two
-   transmissions for each other station, whether it or another has just come back.
-8. Whatever was charged before, in turn or not, a station that becomes active starts within the
-   allowance of the lowest deficit among the other active stations, ahead or behind. The allowance is
-   20,000 µs, or the largest single charge that the ledger has made, if that's more.
-9. With equal quanta and no charge out of turn, the allowance forgives nothing.
+5. Air follows the weights, so a slow station can't crowd out a fast one. Take two stations that have
+   equal quanta, start level (with equal deficits), stay active with unchanged weights and are served
+   as the ledger says. Their weighted airtimes (airtime × 100 / weight) from then on are never further
+   apart than their longest weighted transmission, rounded up, plus 2 µs. If both weights are 100,
+   it's one transmission, with no 2 µs.
+6. Nobody wins air by going idle and coming back. If all quanta are equal and stations are served as
+   the ledger says, then while no weight changes, no station gains more weighted airtime than two
+   weighted transmissions, rounded up, plus 2 µs, on one that stays active. That's the longest in the
+   ledger's life, at the weight that it was charged at. If every weight is always 100, it's two
+   transmissions, with no 2 µs.
+7. Nobody is shut out: on the same terms, and with every weight always 100, an active station never
+   waits for more airtime than two transmissions for each other station, whether it or another has
+   just come back. At other weights, rule 6 limits the wait.
+8. Whatever was charged before, in turn or not, and at any weights, a station that becomes active
+   starts within the allowance of the lowest deficit among the other active stations, ahead or behind.
+   The allowance is 20,000 µs, or the largest single rise of a deficit, if that's more.
+9. At any weights, with equal quanta and no charge out of turn, the allowance forgives nothing.
+10. Airtime is charged in full at any weight, and only the deficit's rise is weighted. After each
+    charge, a station's rises since its weight last changed add up to its charges since then
+    × 100 / its weight, rounded up. Going idle, coming back or being forgiven doesn't restart that count.
+11. A weight is a whole number from 1 to 1,000, and starts at 100. Setting one moves no deficit, and
+    setting the one that a station already has changes nothing in the ledger.
 
 ## Other rules
 - A deficit is a debt: a charge raises it, a top-up lowers it, and below zero it's credit.
@@ -29,6 +40,10 @@ None.
   chosen deficit is at zero, or further as the allowance requires. They keep their gaps.
 - The allowance never shrinks. It only acts when a station goes idle or becomes active, so one that
   stays active owes the others its whole gap, and can cut that by going idle and coming back.
+- The allowance isn't weighted. One frame of 12,000 µs at weight 1 raises it to 1.2 s for every
+  station, and at weight 1,000 even 20,000 µs of deficit is 200,000 µs of air.
+- A charge is weighted by the station's weight at that moment, even if it was chosen at another. A
+  debt that was run up at a low weight is still owed after the weight is raised.
 - A quantum isn't a weight. One that's larger by 100 µs is worth 100 µs more air per request, and if
   that's more than a transmission takes, the other station is never served. If it's less, the other
   station can win air by going idle at the right times.
@@ -38,11 +53,12 @@ None.
 - A log needn't end with a line break.
 - `served:` lists the ledger's answer to each `next`, whichever station then sends.
 - A transmission is charged to its station even if that station is idle, or wasn't the one chosen.
-- Only airtime costs a station its place. With equal quanta, one that's chosen and charged nothing
+- Only a rise costs a station its place. With equal quanta, one that's chosen and charged nothing
   stays at the front, so an access point has to mark a station idle when it has nothing to send.
 - A rate of zero is refused. A frame of zero bytes and a quantum of zero are allowed.
 - A station can be added only once. Marking it idle or active when it already is does nothing.
 - A replay takes the log as it is: a `next` doesn't send anything, and a `tx` needs no `next`.
 - A byte-order mark at the start of a log is skipped.
-- Shares are rounded one by one to two places, a half going up, so they may not add up to 100%.
-  While no airtime has been charged, each share is `-`.
+- Shares and targets are rounded one by one to two places, a half going up, so they may not add up to
+  100%. While no airtime has been charged, each share is `-`.
+- Even a `weight` line that changes nothing adds the `weight` and `target` columns to the report.
