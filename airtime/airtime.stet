@@ -5,7 +5,7 @@ pub module
 must be proved
 must not panic
 
-part activity, charge, ledger, schedule
+part activity, charge, ledger, schedule, weight
 
 // Why a call was refused. A call that's refused changes nothing.
 pub table Refusal   | message: Str {
@@ -16,6 +16,7 @@ pub table Refusal   | message: Str {
   refill_overflow   | "a top-up would take a deficit below -2^63 microseconds"
   unknown_station   | "the station hasn't been added"
   duplicate_station | "the station has already been added"
+  bad_weight        | "the weight isn't from 1 to 1,000"
 }
 
 Refusal is Shown {

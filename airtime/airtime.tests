@@ -36,10 +36,20 @@ fn Amount.us(self) -> u64 {
   }
 }
 
-type Step = add(Few, Amount) | send(Few, Amount) | mark(Few, Bool) | ask
+// Only the two at the ends are refused.
+type AnyWeight = u64 where it <= 1001
+
+type Step = add(Few, Amount) | send(Few, Amount) | mark(Few, Bool) | weigh(Few, AnyWeight) | ask
 
 // The model works in numbers too wide to overflow, and only afterward looks at whether they fit.
-data Account { number: u64, quantum: i128, is_active: Bool, deficit: i128, airtime: i128 }
+data Account {
+  number: u64,
+  quantum: i128,
+  is_active: Bool,
+  deficit: i128,
+  airtime: i128,
+  weight: i128,
+}
 
 data Model {
   accounts: List<Account> = [],
@@ -63,6 +73,7 @@ fn Model.after(take self, step: Step) -> Model {
         is_active: false,
         deficit: 0,
         airtime: 0,
+        weight: 100,
       })
     }
     :send(number, amount) => {
@@ -92,6 +103,11 @@ fn Model.after(take self, step: Step) -> Model {
       next.baseline = 0
       next.accounts[at].is_active = is_active
     }
+    :weigh(number, weight) => {
+      at = next.position(number)
+      if weight is not 1..=1000 { fail Refusal.bad_weight }
+      next.accounts[at].weight = weight
+    }
     :ask => {
       for edit it in next.accounts {
         if it.is_active { it.deficit -= it.quantum }
@@ -116,6 +132,7 @@ fn Ledger.take_step(edit self, step: Step) -> u64? {
     :add(number, quantum) => @add_station(number, quantum.us())
     :send(number, amount) => return @charge(number, lasting(amount.us()))
     :mark(number, is_active) => @set_active(number, is_active)
+    :weigh(number, weight) => @set_weight(number, weight)
     :ask => return @choose_next()
   }
 
@@ -144,6 +161,7 @@ test "the ledger agrees with a plain model" (quantum: Amount, steps: List<Step>)
       is_active: it.is_active,
       deficit: it.deficit_us,
       airtime: it.airtime_us,
+      weight: it.weight,
     })
   }
 }

@@ -9,6 +9,7 @@ pub data Station {
   is_active: Bool = false,
   deficit_us: Int = 0,  // Charges raise it and top-ups lower it. Below zero, it's credit.
   airtime_us: u64 = 0,  // The sum of all its charges.
+  weight: Weight = default_weight,
 }
 
 pub type Stations = Map<StationNumber, Station>
@@ -127,6 +128,7 @@ pub fn Ledger.charge(edit self, number: StationNumber, sent: Transmission) -> u6
         and after.airtime_us == before.airtime_us + due
         and after.quantum_us == before.quantum_us
         and after.is_active == before.is_active
+        and after.weight == before.weight
         and @allowance_us == max(old @allowance_us, due)
     }
   } else {
