@@ -32,6 +32,7 @@ pub fn Ledger.set_active(edit self, number: StationNumber, is_active: Bool) fail
           and now.airtime_us == was.airtime_us
           and now.quantum_us == was.quantum_us
           and now.weight == was.weight
+          and now.airtime_before_weight_us == was.airtime_before_weight_us
       }
     } else {
       fails Refusal.deficit_overflow

@@ -15,6 +15,21 @@ test "a slow station gets no more air than a fast one" {
   expect frames == [100, 4900]
 }
 
+test "weights split the air alike at every rate and frame size" {
+  bits_per_second: u64 = each(6_000_000, 54_000_000, 867_000_000)
+  sent = Transmission { bits_per_second, frame_bytes: each(64, 1500), retries: 0, preamble_us: 20 }
+  var ledger = all_active([(1, 300), (2, 300), (3, 300)])
+  ledger.set_weight(1, 300)
+  ledger.set_weight(3, 25)
+  for _ in 0..1700 {
+    chosen = ledger.choose_next() else panic("the stations are active")
+    _ = ledger.charge(chosen, sent)
+  }
+
+  frame_us = sent.charge_us()
+  expect ledger.stations.values().map(it => it.airtime_us / frame_us) == [1200, 400, 100]
+}
+
 // This follows from the spec's rule: a quantum isn't a weight.
 test "a quantum that's larger by more than a frame takes all of the air" {
   var ledger = all_active([(1, 300), (2, 600)])
@@ -53,6 +68,9 @@ data Account {
 
 data Model {
   accounts: List<Account> = [],
+
+  // How far each station's rises are ahead of its charges × 100 / weight, times the weight.
+  overpaid: Map<u64, i128> = Map(),
   baseline: i128 = 0,
   largest: i128 = 0,
   answer: u64? = none,
@@ -78,9 +96,13 @@ fn Model.after(take self, step: Step) -> Model {
     }
     :send(number, amount) => {
       at = next.position(number)
-      next.accounts[at].deficit += amount.us()
+      weight = next.accounts[at].weight
+      overpaid = (next.overpaid.get(number) else 0) - i128(amount.us()) * 100
+      rise = -overpaid.floor_div(weight)
+      next.overpaid[number] = overpaid + rise * weight
+      next.accounts[at].deficit += rise
       next.accounts[at].airtime += amount.us()
-      next.largest = max(next.largest, i128(amount.us()))
+      next.largest = max(next.largest, rise)
       next.answer = amount.us()
     }
     :mark(number, is_active) => {
@@ -106,6 +128,7 @@ fn Model.after(take self, step: Step) -> Model {
     :weigh(number, weight) => {
       at = next.position(number)
       if weight is not 1..=1000 { fail Refusal.bad_weight }
+      if weight != next.accounts[at].weight { next.overpaid[number] = 0 }
       next.accounts[at].weight = weight
     }
     :ask => {
@@ -155,6 +178,7 @@ test "the ledger agrees with a plain model" (quantum: Amount, steps: List<Step>)
     }
 
     expect (answer, refusal) == (model.answer, expected)
+    expect ledger.allowance_us == max(model.largest, 20_000)
     expect model.accounts == ledger.stations.map((number, it) => Account {
       number,
       quantum: it.quantum_us,

@@ -10,6 +10,7 @@ pub data Station {
   deficit_us: Int = 0,  // Charges raise it and top-ups lower it. Below zero, it's credit.
   airtime_us: u64 = 0,  // The sum of all its charges.
   weight: Weight = default_weight,
+  airtime_before_weight_us: u64 = 0,  // Its airtime when its weight last changed.
 }
 
 pub type Stations = Map<StationNumber, Station>
@@ -23,11 +24,12 @@ pub type Ledger {
   pub readonly baseline_us: Int = 0,
 
   // How far from the front of the line a station may start when it becomes active. It grows to the
-  // largest single charge, so that a debt from one transmission is always owed in full.
+  // largest single rise, so that a debt from one transmission is always owed in full.
   pub readonly allowance_us: u64 = 20_000,
 }
   claim @total_airtime_us == sum_of_airtime(@stations)
   claim @allowance_us >= 20_000
+  claim every _, station in @stations { station.airtime_before_weight_us <= station.airtime_us }
 
   // An idle station never holds credit.
   claim every _, station in @stations { station.is_active or station.deficit_us >= 0 }
@@ -107,29 +109,32 @@ pub fn Ledger.add_station(edit self, number: StationNumber, quantum_us: u64) fai
   @stations[number] = Station { quantum_us }
 }
 
-// Charges a station for a transmission, and returns the charge.
+// Charges a station for a transmission, and returns the charge. Its airtime grows by the whole
+// charge, and its deficit by the charge × 100 / its weight.
 pub fn Ledger.charge(edit self, number: StationNumber, sent: Transmission) -> u64 fails Refusal {
   spec due = sent.exact_charge()
 
   claim if (old @stations).get(number) is some(before) {
+    rise = before.rises_after(due) - before.rises_after(0)
     if sent.bits_per_second == 0 {
       fails Refusal.zero_rate
     } else if due > u64.max_value() {
       fails Refusal.charge_overflow
     } else if old @total_airtime_us + due > u64.max_value() {
       fails Refusal.airtime_overflow
-    } else if before.deficit_us + due > Int.max_value() {
+    } else if before.deficit_us + rise > Int.max_value() {
       fails Refusal.deficit_overflow
     } else {
       succeeds
         and result == due
         and @stations.get(number) is some(after)
-        and after.deficit_us == before.deficit_us + due
+        and after.deficit_us == before.deficit_us + rise
         and after.airtime_us == before.airtime_us + due
         and after.quantum_us == before.quantum_us
         and after.is_active == before.is_active
         and after.weight == before.weight
-        and @allowance_us == max(old @allowance_us, due)
+        and after.airtime_before_weight_us == before.airtime_before_weight_us
+        and @allowance_us == max(old @allowance_us, rise)
     }
   } else {
     fails Refusal.unknown_station
@@ -143,11 +148,14 @@ pub fn Ledger.charge(edit self, number: StationNumber, sent: Transmission) -> u6
 
   // A station's airtime is part of the total, so it fits if the total does.
   total_us = @total_airtime_us.checked_add(charge_us) else fail :airtime_overflow
-  deficit_us = Int.of(i128(station.deficit_us) + charge_us) else fail :deficit_overflow
+  rise_us = station.rise_us(charge_us)
+  deficit_us = Int.of(station.deficit_us + rise_us) else fail :deficit_overflow
 
   station.deficit_us = deficit_us
   station.airtime_us += charge_us
   @total_airtime_us = total_us
-  @allowance_us = max(@allowance_us, charge_us)
+
+  // The rise fits, because the deficit fits both before and after it.
+  @allowance_us = max(@allowance_us, u64(rise_us))
   charge_us
 }

@@ -6,6 +6,37 @@ pub type Weight = u16 where 1 <= it <= 1000
 
 const default_weight = 100
 
+// Airtime × 100 / weight, rounded up, in unbounded arithmetic.
+pub spec fn exact_weighted(airtime_us: Int, weight: Weight) -> Int {
+  (airtime_us * 100 + weight - 1) / weight
+}
+
+// What a station's rises since its weight last changed add up to, after it's charged this much
+// more.
+pub spec fn Station.rises_after(self, charge_us: Int) -> Int {
+  exact_weighted(@airtime_us - @airtime_before_weight_us + charge_us, @weight)
+}
+
+// How far a charge raises a station's deficit. It's the running total that's rounded up, and not
+// each charge, so that rounding doesn't pile up on short frames.
+fn Station.rise_us(self, charge_us: u64) -> i128 {
+  proved require @airtime_before_weight_us <= @airtime_us
+
+  claim result == @rises_after(charge_us) - @rises_after(0)
+
+  // A charge never earns credit, and rounding never moves it by a whole microsecond. So at weight
+  // 100, the rise is the charge.
+  claim result >= 0
+  claim (result - 1) * @weight < charge_us * 100 < (result + 1) * @weight
+
+  earlier_us = i128(@airtime_us - @airtime_before_weight_us)
+  weighted(earlier_us + charge_us, @weight) - weighted(earlier_us, @weight)
+}
+
+fn weighted(airtime_us: i128, weight: Weight) -> i128 {
+  (airtime_us * default_weight + weight - 1) / weight
+}
+
 // Gives an idle or active station a new weight, which applies to its charges from now on.
 pub fn Ledger.set_weight(edit self, number: StationNumber, weight: u64) fails Refusal {
   claim if (old @stations).get(number) is some(before) {
@@ -17,7 +48,8 @@ pub fn Ledger.set_weight(edit self, number: StationNumber, weight: u64) fails Re
       succeeds
         and @stations.get(number) is some(after)
         and after.weight == weight
-        and after == Station { ..before, weight: after.weight }
+        and after
+          == Station { ..before, weight: after.weight, airtime_before_weight_us: before.airtime_us }
     }
   } else {
     fails Refusal.unknown_station
@@ -27,5 +59,9 @@ pub fn Ledger.set_weight(edit self, number: StationNumber, weight: u64) fails Re
   claim @differs_only_at(number, old self) and @allowance_us == old @allowance_us
 
   edit station = @stations.get(number) else fail :unknown_station
-  station.weight = Weight.of(weight) else fail :bad_weight
+  new_weight = Weight.of(weight) else fail :bad_weight
+  if station.weight == new_weight { return }
+
+  station.weight = new_weight
+  station.airtime_before_weight_us = station.airtime_us
 }
