@@ -5,14 +5,16 @@ import airtime { StationNumber, Transmission }
 pub type Event =
   | add(StationNumber, quantum_us: u64)
   | set_active(StationNumber, Bool)
+  | set_weight(StationNumber, weight: u64)
   | transmit(StationNumber, Transmission)
   | ask_next
 
 pub table BadLine | message: Str {
-  unknown_event   | "expected station, active, idle, tx or next"
+  unknown_event   | "expected station, active, idle, weight, tx or next"
   bad_station     | "expected station NUMBER QUANTUM_US"
   bad_active      | "expected active NUMBER"
   bad_idle        | "expected idle NUMBER"
+  bad_weight      | "expected weight NUMBER WEIGHT"
   bad_tx          | "expected tx NUMBER BITS_PER_SECOND FRAME_BYTES RETRIES PREAMBLE_US"
   bad_next        | "expected nothing after next"
   bad_number      | "expected a whole number from 0 to 2^64 - 1"
@@ -40,6 +42,10 @@ pub fn parse(line: [u8]) -> Event? {
     "idle" => {
       [station] = numbers else fail BadLine.bad_idle
       :set_active(number(station), false)
+    }
+    "weight" => {
+      [station, weight] = numbers else fail BadLine.bad_weight
+      :set_weight(number(station), number(weight))
     }
     "tx" => {
       [station, rate, bytes, retries, preamble_us] = numbers else fail BadLine.bad_tx

@@ -1,7 +1,8 @@
-test "each kind of line" (station: u64, quantum_us: u64, sent: Transmission) {
+test "each kind of line" (station: u64, quantum_us: u64, weight: u64, sent: Transmission) {
   expect parse("station {station} {quantum_us}") == :add(station, quantum_us)
   expect parse("active {station}") == :set_active(station, true)
   expect parse("idle {station}") == :set_active(station, false)
+  expect parse("weight {station} {weight}") == :set_weight(station, weight)
   expect parse("next") == :ask_next
 
   fields = "{sent.bits_per_second} {sent.frame_bytes} {sent.retries} {sent.preamble_us}"
@@ -18,6 +19,7 @@ test "a line with the wrong words is refused" {
   expect parse(each("station 1", "station 1 2 3")) fails :bad_station
   expect parse(each("active", "active 1 2")) fails :bad_active
   expect parse(each("idle", "idle 1 2")) fails :bad_idle
+  expect parse(each("weight 1", "weight 1 2 3")) fails :bad_weight
   expect parse(each("tx 1 2 3 4", "tx 1 2 3 4 5 6")) fails :bad_tx
   expect parse("next 1") fails :bad_next
 }

@@ -18,10 +18,11 @@ import ./replay { Replay }
 //   station NUMBER QUANTUM_US
 //   active NUMBER
 //   idle NUMBER
+//   weight NUMBER WEIGHT
 //   tx NUMBER BITS_PER_SECOND FRAME_BYTES RETRIES PREAMBLE_US
 //   next
 //
-// A # starts a comment.
+// A weight is from 1 to 1,000, and starts at 100. A # starts a comment.
 data Options {
   log: cli.FileOrDash?,  // the log to replay, or else standard input
 }

@@ -76,6 +76,8 @@ test "each refusal stops the replay, and is named" with scenarios {
     ("tx 1 1 0 0 {Int.max_value()}", airtime.Refusal.deficit_overflow),
     ("next", airtime.Refusal.refill_overflow),
     ("idle 2", airtime.Refusal.unknown_station),
+    ("weight 2 0", airtime.Refusal.unknown_station),
+    ("weight 1 0", airtime.Refusal.bad_weight),
     ("station 1 5", airtime.Refusal.duplicate_station),
   )
   with_tool(() => {
@@ -203,11 +205,27 @@ test "a deficit that doesn't fit after the whole move is refused" with scenarios
   })
 }
 
+test "a low weight can make a deficit overflow" with scenarios {
+  sent = frames(1, [92_233_720_368_547_758, 1])
+  with_tool(() => {
+    expect run_command("", input: "station 1 300\nweight 1 1\n{sent}")
+      == stopped_with("line 4: {airtime.Refusal.deficit_overflow}")
+  })
+}
+
+test "a weight is from 1 to 1,000" with scenarios {
+  with_tool(() => {
+    expect run_command("", input: "station 1 300\nweight 1 1\nweight 1 1000\nweight 1 1001\n")
+      == stopped_with("line 4: bad_weight: the weight isn't from 1 to 1,000")
+  })
+}
+
 test "a missing log, and help" with scenarios {
   with_tool(() => {
     expect run_command("x")
       == CommandResult { exit_code: 2, stderr: "airtime: \"x\": no such file or folder\n" }
-    expect run_command("--help").stdout.contains("station NUMBER QUANTUM_US")
+    help = run_command("--help").stdout
+    expect help.contains("station NUMBER QUANTUM_US") and help.contains("weight NUMBER WEIGHT")
   })
 }
 
@@ -236,10 +254,22 @@ fn Amount.value(self) -> u64 {
   }
 }
 
+// A round weight is often one that the station already has.
+type Weighting = round(Few) | in_range(airtime.Weight) | other(Amount)
+
+fn Weighting.value(self) -> u64 {
+  match self {
+    :round(hundreds) => hundreds * 100
+    :in_range(weight) => weight
+    :other(amount) => amount.value()
+  }
+}
+
 type Line =
   | station(Who, Amount)
   | active(Who)
   | idle(Who)
+  | weight(Who, Weighting)
   | frame(Who, rate: u32, bytes: u16, retries: Few, preamble_us: u8)
   | any_tx(Who, Amount, Amount, Amount, Amount)
   | pause(Who, preamble_us: Amount)
@@ -251,6 +281,7 @@ fn Line.written(self) -> Text {
     :station(who, quantum) => "station {who.number} {quantum.value()}"
     :active(who) => "active {who.number}"
     :idle(who) => "\tidle  {who.number} # asleep"
+    :weight(who, weight) => "weight {who.number} {weight.value()}"
     :frame(who, rate, bytes, retries, preamble_us) =>
       "tx {who.number} {rate} {bytes} {retries} {preamble_us}"
     :any_tx(who, rate, bytes, retries, preamble) =>

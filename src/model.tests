@@ -16,12 +16,17 @@ data Account {
   is_active: Bool = false,
   debt: i128 = 0,
   airtime: i128 = 0,
+  weight: i128 = 100,
+
+  // Both are since the weight last changed.
+  charged: i128 = 0,
+  risen: i128 = 0,
 }
 
 pub type Model {
   accounts: List<Account> = [],
   front: i128 = 0,
-  charges: List<i128> = [],
+  rises: List<i128> = [],
   served: Text = "",
 }
 
@@ -57,13 +62,15 @@ pub fn Model.after(self, line: [u8]) -> Model {
     }
     "active" => next.mark(numbers(words, 1, :bad_active)[0], true)
     "idle" => next.mark(numbers(words, 1, :bad_idle)[0], false)
+    "weight" => {
+      fields = numbers(words, 2, :bad_weight)
+      next.weigh(fields[0], fields[1])
+    }
     "tx" => {
       fields = numbers(words, 5, :bad_tx)
       at = next.position(fields[0])
       us = charge(fields[1], fields[2], fields[3], fields[4])
-      next.accounts[at].debt += us
-      next.accounts[at].airtime += us
-      next.charges.push(us)
+      next.rises.push(next.accounts[at].pay(us))
     }
     "next" => {
       _ = numbers(words, 0, :bad_next)
@@ -115,6 +122,17 @@ fn charge(rate: i128, bytes: i128, retries: i128, preamble: i128) -> i128 {
   attempt * (retries + 1)
 }
 
+// Returns the rise.
+fn Account.pay(edit self, us: i128) -> i128 {
+  @airtime += us
+  @charged += us
+  due = @charged * 100 / @weight + if @charged * 100 % @weight > 0 { 1 } else { 0 }
+  rise = due - @risen
+  @risen = due
+  @debt += rise
+  rise
+}
+
 fn Model.position(self, number: i128) -> Int {
   @accounts.find_where(it => it.number == number) else fail Refusal.unknown_station
 }
@@ -126,7 +144,7 @@ fn Model.deficit(self, account: Account) -> i128 {
 fn Model.mark(edit self, number: i128, is_active: Bool) {
   at = @position(number)
   if @accounts[at].is_active == is_active { return }
-  allowance = max(@charges.max() else 0, 20_000)
+  allowance = max(@rises.max() else 0, 20_000)
   least_debt = @accounts.filter(it => it.is_active).map(it => it.debt).min() else 0
   for edit it in @accounts {
     if it.is_active { it.debt -= max(least_debt - allowance, 0) }
@@ -135,6 +153,14 @@ fn Model.mark(edit self, number: i128, is_active: Bool) {
   if is_active { @accounts[at].debt = min(@accounts[at].debt, allowance) }
   @front = 0
   @accounts[at].is_active = is_active
+}
+
+fn Model.weigh(edit self, number: i128, weight: i128) {
+  at = @position(number)
+  if weight is not 1..=1000 { fail Refusal.bad_weight }
+  if weight != @accounts[at].weight {
+    @accounts[at] = Account { ..@accounts[at], weight, charged: 0, risen: 0 }
+  }
 }
 
 fn Model.ask(edit self) {

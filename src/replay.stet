@@ -15,6 +15,7 @@ pub fn Replay.apply(edit self, event: Event) {
   match event {
     :add(number, quantum_us) => @ledger.add_station(number, quantum_us)
     :set_active(number, is_active) => @ledger.set_active(number, is_active)
+    :set_weight(number, weight) => @ledger.set_weight(number, weight)
     :transmit(number, sent) => _ = @ledger.charge(number, sent)
     :ask_next => @served.push(@ledger.choose_next())
   }
