@@ -205,6 +205,93 @@ test "a deficit that doesn't fit after the whole move is refused" with scenarios
   })
 }
 
+test "a station with three times the weight gets three times the air" with scenarios {
+  turns = "next\n{frames(1, [300])}" + "next\n{frames(2, [300])}".repeat(3)
+  report = """
+    station  airtime_us   share  deficit_us  weight  target
+          1         600  25.00%       -1800     100  25.00%
+          2        1800  75.00%       -1800     300  75.00%
+
+    served: 1 2 2 2 1 2 2 2
+    """
+  expect_report("{two_stations}weight 2 300\nactive 1\nactive 2\n{turns.repeat(2)}", report)
+}
+
+test "rounding doesn't pile up, even on a station that comes and goes" with scenarios {
+  opening = "{three_stations}weight 1 300\nweight 2 1000\nweight 3 7\n{frames(1, [1; 4])}"
+  visits = "active 2\n{frames(2, [34])}idle 2\n".repeat(5)
+  report = """
+    station  airtime_us   share  deficit_us  weight   target
+          1           4   2.00%           2     300        -
+          2         170  85.00%          17    1000  100.00%
+          3          26  13.00%         372       7        -
+
+    served:
+    """
+  expect_report("{opening}{visits}{frames(3, [26])}active 2\n", report)
+}
+
+test "only a change of weight restarts the rounding, and it moves no deficit" with scenarios {
+  same = "weight 1 300\n{frames(1, [1])}".repeat(2)
+  changing = [300, 200, 300].map(weight => "weight 2 {weight}\n{frames(2, [1])}").join("")
+  halved = "{frames(3, [495])}weight 3 50\n{frames(3, [500])}"
+  report = """
+    station  airtime_us   share  deficit_us  weight  target
+          1           2   0.20%           1     300       -
+          2           3   0.30%           3     300       -
+          3         995  99.50%        1495      50       -
+
+    served:
+    """
+  expect_report("{three_stations}{same}{changing}{halved}", report)
+}
+
+test "a station with a low weight sheds no debt by going idle" with scenarios {
+  opening = "{two_stations}weight 1 10\nactive 1\nactive 2\n"
+  report = """
+    station  airtime_us    share  deficit_us  weight  target
+          1       12020  100.00%      119900      10   9.09%
+          2           0    0.00%        -300     100  90.91%
+
+    served: 1 2
+    """
+  expect_report("{opening}next\ntx 1 1000000 1500 0 20\nidle 1\nactive 1\nnext\n", report)
+}
+
+test "a long charge at a high weight doesn't raise the allowance" with scenarios {
+  opening = "{two_stations}weight 2 1000\nactive 1\n"
+  report = """
+    station  airtime_us    share  deficit_us  weight  target
+          1           0    0.00%        -300     100   9.09%
+          2      300000  100.00%       19700    1000  90.91%
+
+    served: 1
+    """
+  expect_report("{opening}{frames(2, [100_000; 3])}active 2\nnext\n", report)
+}
+
+test "a charge that's more than a deficit can hold is fine if its rise fits" with scenarios {
+  report = """
+    station            airtime_us    share           deficit_us  weight  target
+          1  10000000000000000001  100.00%  1000000000000000001    1000       -
+
+    served:
+    """
+  expect_report("station 1 300\nweight 1 1000\n{frames(1, [10_000_000_000_000_000_001])}", report)
+}
+
+test "a weight line that changes nothing still adds the columns" with scenarios {
+  report = """
+    station  airtime_us  share  deficit_us  weight  target
+          1           0      -           0     100  50.00%
+          2           0      -           0     100       -
+          3           0      -           0     100  50.00%
+
+    served:
+    """
+  expect_report("{three_stations}active 1\nactive 3\nweight 2 100\n", report)
+}
+
 test "a low weight can make a deficit overflow" with scenarios {
   sent = frames(1, [92_233_720_368_547_758, 1])
   with_tool(() => {

@@ -28,6 +28,7 @@ pub type Model {
   front: i128 = 0,
   rises: List<i128> = [],
   served: Text = "",
+  columns: Int = 4,
 }
 
 pub fn Model.new() -> Model { Model {} }
@@ -65,6 +66,7 @@ pub fn Model.after(self, line: [u8]) -> Model {
     "weight" => {
       fields = numbers(words, 2, :bad_weight)
       next.weigh(fields[0], fields[1])
+      next.columns = 6
     }
     "tx" => {
       fields = numbers(words, 5, :bad_tx)
@@ -181,13 +183,23 @@ fn Model.ask(edit self) {
 
 fn Model.report(self) -> Text {
   total = @accounts.sum(it => it.airtime)
-  var rows: List<List<Text>> = [["station", "airtime_us", "share", "deficit_us"]]
+  weights = @accounts.filter(it => it.is_active).sum(it => it.weight)
+  var rows: List<List<Text>> = [
+    ["station", "airtime_us", "share", "deficit_us", "weight", "target"],
+  ]
   for it in @accounts {
-    rows.push(["{it.number}", "{it.airtime}", share(it.airtime, total), "{@deficit(it)}"])
+    rows.push([
+      "{it.number}",
+      "{it.airtime}",
+      share(it.airtime, total),
+      "{@deficit(it)}",
+      "{it.weight}",
+      if it.is_active { share(it.weight, weights) } else { "-" },
+    ])
   }
 
-  widths = List.filled_by(4, column => rows.map(row => row[column].size).max() else 0)
-  lines = rows.map(row => List.filled_by(4, at => row[at].pad_start(widths[at])).join("  "))
+  widths = List.filled_by(@columns, column => rows.map(row => row[column].size).max() else 0)
+  lines = rows.map(row => List.filled_by(@columns, at => row[at].pad_start(widths[at])).join("  "))
   lines.join("\n") + "\n\nserved:{@served}\n"
 }
 

@@ -7,6 +7,9 @@ import ./capture { Event }
 pub type Replay {
   ledger: Ledger = Ledger.new(),
   served: List<StationNumber?> = [],  // The answer to each request. It's none if all were idle.
+
+  // Whether the log has any `weight` line, even one that changes nothing.
+  has_weights: Bool = false,
 }
 
 pub fn Replay.new() -> Replay { Replay {} }
@@ -15,7 +18,10 @@ pub fn Replay.apply(edit self, event: Event) {
   match event {
     :add(number, quantum_us) => @ledger.add_station(number, quantum_us)
     :set_active(number, is_active) => @ledger.set_active(number, is_active)
-    :set_weight(number, weight) => @ledger.set_weight(number, weight)
+    :set_weight(number, weight) => {
+      @ledger.set_weight(number, weight)
+      @has_weights = true
+    }
     :transmit(number, sent) => _ = @ledger.charge(number, sent)
     :ask_next => @served.push(@ledger.choose_next())
   }
@@ -25,13 +31,22 @@ pub fn Replay.report(self) -> Text { "{@table_of_shares()}\n{@served_line()}\n" 
 
 fn Replay.table_of_shares(self) -> Text {
   var rows: List<List<Text>> = [["station", "airtime_us", "share", "deficit_us"]]
+  if @has_weights { rows[0].append(["weight", "target"]) }
+
+  active_weight = @ledger.stations.values().sum(it => if it.is_active { u64(it.weight) } else { 0 })
   for number in @ledger.stations.keys().sorted() {
     station = @ledger.stations[number]
     share = percentage(station.airtime_us, @ledger.total_airtime_us)
-    rows.push(["{number}", "{station.airtime_us}", share, "{station.deficit_us}"])
+    var row: List<Text> = ["{number}", "{station.airtime_us}", share, "{station.deficit_us}"]
+    if @has_weights {
+      target = if station.is_active { percentage(station.weight, active_weight) } else { "-" }
+      row.append(["{station.weight}", target])
+    }
+
+    rows.push(row)
   }
 
-  unicode.format_table(rows, [:right, :right, :right, :right])
+  unicode.format_table(rows, [:right; 6])
 }
 
 fn Replay.served_line(self) -> Text {
