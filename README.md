@@ -3,18 +3,22 @@
 A library that shares a wireless channel between stations by airtime, and a command that replays a
 captured log through it.
 
-Each station has a *deficit*, in microseconds. A transmission raises it by
+Each station has a *deficit*, in microseconds. A transmission is charged
 
     (retries + 1) × (preamble + bytes × 8,000,000 / bits per second, rounded up)
+
+The charge is added to the station's airtime in full, and its deficit rises by the charge × 100 / its
+*weight*, which starts at 100.
 
 When the access point asks whom to serve, each active station's deficit is lowered by its quantum,
 and the lowest is named. Whenever a station goes idle or becomes active, the active deficits all
 move by one amount, so that the deficit that won the last request counts as zero and nobody holds
-credit. Use equal quanta for equal shares. NOTES.md has a warning about unequal ones.
+credit. Give every station the same quantum, and use weights for unequal shares. NOTES.md has a
+warning about unequal quanta.
 
 A charge that's *out of turn*, because it isn't the chosen station's one transmission for a request,
 could leave a debt of any size. The *allowance* limits what that does to a station that arrives
-later. It's 20,000 µs, or the largest single charge so far, with its retries, if that's more. When a
+later. It's 20,000 µs, or the largest single rise of a deficit so far, if that's more. When a
 station goes idle or becomes active:
 
 - If the move above leaves the lowest active deficit over the allowance, they all move down further
@@ -46,11 +50,42 @@ short can't be noticed: a preamble of `20` that's cut to `2` is read as 2.
 |-|-|
 | `station NUMBER QUANTUM_US` | Adds a station, which starts idle |
 | `active NUMBER`, `idle NUMBER` | It now has something to send, or nothing |
+| `weight NUMBER WEIGHT` | Sets its weight, from 1 to 1,000 |
 | `tx NUMBER BITS_PER_SECOND FRAME_BYTES RETRIES PREAMBLE_US` | Charges it for a transmission |
 | `next` | Asks whom to serve. The answer is added to `served:`, as `-` if all are idle |
 
 A line that's malformed or refused stops the replay with exit code 1, its line number and no report.
 The code is 2 for bad arguments or an unreadable log, and 3 if the output couldn't be written.
+
+## Weights
+
+Active stations share the air in proportion to their weights, at any rate and frame size. **Use equal
+quanta with weights,** since a difference in quanta can outweigh them. demo/meeting-room.log gives a
+camera three times a laptop's air, and a guest a quarter of the laptop's:
+
+    station 1 300
+    station 2 300
+    station 3 300
+    weight 1 300
+    weight 3 25
+
+If a log has any `weight` line, the report has two more columns:
+
+    $ tmp/main demo/meeting-room.log
+    station  airtime_us   share  deficit_us  weight  target
+          1        6120  70.46%       -1560     300  70.59%
+          2        2080  23.95%       -1520     100  23.53%
+          3         486   5.60%       -1656      25   5.88%
+
+    served: 1 2 3 1 2 1 3 1 2 1 2 1
+
+`weight` is the station's weight at the end of the log. `target` is that weight as a share of the
+weights of the stations that are active at the end, or `-` if it's idle. `share` covers the whole
+log, while `target` describes only its end, so they differ if stations came, went or changed weight.
+
+A weight can be set at any time, and that moves no deficit. Rounding doesn't pile up: a station's
+rises since its weight last changed add up to its charges since then × 100 / its weight, rounded up.
+So at weight 300, four charges of 1 µs raise the deficit by 1, 0, 0 and 1.
 
 ## The library
 
@@ -72,6 +107,7 @@ fn main() {
 }
 ```
 
+`ledger.set_weight(1, 300)` sets a weight, and `ledger.stations[1].weight` reads it.
 `ledger.stations`, `ledger.total_airtime_us` and `ledger.allowance_us` can be read at any time. A
 call that's refused fails with an `airtime.Refusal`:
 
@@ -79,8 +115,9 @@ call that's refused fails with an `airtime.Refusal`:
 |-|-|
 | `charge_overflow` | One charge is more than 2^64 - 1 |
 | `airtime_overflow` | The total airtime would be more than 2^64 - 1 |
-| `deficit_overflow` | A deficit would be above 2^63 - 1 after a charge, or after the whole of a move |
+| `deficit_overflow` | A deficit would be above 2^63 - 1 after a rise, or after the whole of a move |
 | `refill_overflow` | A top-up would take a deficit below -2^63 |
+| `bad_weight` | The station has been added, but the weight isn't from 1 to 1,000 |
 | `zero_rate`, `unknown_station`, `duplicate_station` | As named |
 
 `choose_next` and `set_active` visit every station, even an idle one, which takes about 10 µs with

@@ -3,6 +3,7 @@ import server/scenarios { CommandResult, run_command, start_command }
 import ./model { Model, expected_result }
 
 const office_log: Str = embed "../demo/office.log"
+const meeting_room_log: Str = embed "../demo/meeting-room.log"
 
 fn with_tool(scene: fn()) {
   scenarios.run(main, autostart: false, files: [("office.log", office_log)], scene)
@@ -203,6 +204,18 @@ test "a deficit that doesn't fit after the whole move is refused" with scenarios
     expect run_command("", input: "{opening}{frames(2, [huge, huge])}idle 1\n")
       == stopped_with("line 8: {airtime.Refusal.deficit_overflow}")
   })
+}
+
+test "the demo of a camera, a laptop and a guest" with scenarios {
+  report = """
+    station  airtime_us   share  deficit_us  weight  target
+          1        6120  70.46%       -1560     300  70.59%
+          2        2080  23.95%       -1520     100  23.53%
+          3         486   5.60%       -1656      25   5.88%
+
+    served: 1 2 3 1 2 1 3 1 2 1 2 1
+    """
+  expect_report(meeting_room_log, report)
 }
 
 test "a station with three times the weight gets three times the air" with scenarios {

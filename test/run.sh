@@ -52,6 +52,29 @@ awk 'BEGIN {
 expect_exit 0 "$PROGRAM" restless.log
 cmp expected out
 
+# The same stations with weights of 300, 100 and 25 in rotation. A frame of 243 µs raises their
+# deficits by 81, 243 and 972, so each of ten rounds gives them 12, 4 and 1 frames.
+awk 'BEGIN {
+  split("300 100 25", weights)
+  print "station  airtime_us  share  deficit_us  weight  target" > "expected"
+  for (n = 1; n <= 2007; n++) {
+    w = weight[n] = weights[(n - 1) % 3 + 1]
+    print "station", n, 300 "\nweight", n, w "\nactive", n
+    share = sprintf("%.2f%%", 100 * w / (669 * 425))
+    printf "%7d  %10d  %5s  %10d  %6d  %6s\n", n, 10 * w / 25 * 243, share,
+      10 * 972 - 10 * 669 * 17 * 300, w, share > "expected"
+  }
+  printf "\nserved:" > "expected"
+  for (risen = 0; risen < 10 * 972; risen += 81) for (n = 1; n <= 2007; n++) {
+    if (risen % (24300 / weight[n]) > 0) continue
+    print "next\ntx", n, 54000000, 1500, 0, 20
+    printf " %d", n > "expected"
+  }
+  print "" > "expected"
+}' > weighted.log
+expect_exit 0 "$PROGRAM" weighted.log
+cmp expected out
+
 # 250,000 frames out of turn, to the active station or to the idle one. When both are active, the one
 # that had none gets 83 turns, and then they share.
 for charged in 1 2; do
