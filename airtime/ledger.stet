@@ -140,6 +140,14 @@ pub fn Ledger.charge(edit self, number: StationNumber, sent: Transmission) -> u6
     fails Refusal.unknown_station
   }
 
+  // A charge never earns credit, and rounding never moves a rise by a whole microsecond, so at
+  // weight 100 it's the charge. This has no division, so it can't share a mistake in rounding.
+  claim if succeeds {
+    (before, after) = ((old @stations)[number], @stations[number])
+    rise = after.deficit_us - before.deficit_us
+    rise >= 0 and (rise - 1) * before.weight < result * 100 < (rise + 1) * before.weight
+  }
+
   claim if fails { identical(self, old self) }
   claim @differs_only_at(number, old self)
 

@@ -1,11 +1,12 @@
 // Laws about many calls. Only tests run them: they make the real calls so that their claims cover
 // those. Each is about the end of any list of steps, and so holds after every step on the way.
 
-import ./airtime { Ledger, Station, StationNumber, Transmission }
+import ./airtime { Ledger, Station, StationNumber, Transmission, Weight }
 
 pub type Step =
   | add(StationNumber, quantum_us: u64)
   | set_active(StationNumber, Bool)
+  | set_weight(StationNumber, u64)
   | ask
   | send(Transmission)
 
@@ -14,16 +15,47 @@ pub type Step =
 // can go idle before its last frame is charged, or not use its turn at all.
 pub data AccessPoint { ledger: Ledger, turn: StationNumber? = none }
 
-// It carries on after a refusal, so the laws cover runs that have any number of them.
-pub fn AccessPoint.take_step(edit self, step: Step) {
+// It carries on after a refusal, so the laws cover runs that have any number of them. If the step
+// charges a transmission, this returns the charge × 100 / the sender's weight, rounded up.
+pub fn AccessPoint.take_step(edit self, step: Step) -> i128 {
+  claim result >= 0
+  claim every number: StationNumber {
+    if step.keeps_weight(number, weight_of(old @ledger, number)) {
+      has_same_weight(old @ledger, @ledger, number)
+        and 0 <= rises(old @ledger, @ledger, number) <= result
+    }
+  }
+
   {
     match step {
       :add(number, quantum_us) => @ledger.add_station(number, quantum_us)
       :set_active(number, is_active) => @ledger.set_active(number, is_active)
+      :set_weight(number, weight) => @ledger.set_weight(number, weight)
       :ask => @turn = @ledger.choose_next()
-      :send(frame) => if @turn.take() is some(chosen) { _ = @ledger.charge(chosen, frame) }
+      :send(frame) => if @turn.take() is some(chosen) {
+        spec before = @ledger
+        charge_us = @ledger.charge(chosen, frame)
+        weight = weight_of(@ledger, chosen)
+        weighted_us = (i128(charge_us) * 100 + weight - 1) / weight
+        prove rises(before, @ledger, chosen)
+          == @ledger.stations[chosen].deficit_us - before.stations[chosen].deficit_us
+        prove 0 <= rises(before, @ledger, chosen) <= weighted_us
+        prove every number: StationNumber { has_same_weight(before, @ledger, number) }
+        prove every number: StationNumber {
+          number == chosen or rises(before, @ledger, number) == 0
+        }
+
+        return weighted_us
+      }
     }
   } catch _ {}
+
+  0
+}
+
+// A station that hasn't been added yet will start at 100.
+fn weight_of(ledger: Ledger, number: StationNumber) -> Weight {
+  if ledger.stations.get(number) is some(station) { station.weight } else { 100 }
 }
 
 spec fn no_frame_is_longer(steps: [Step], longest_us: Int) -> Bool {
@@ -49,10 +81,92 @@ spec fn gain(before: Ledger, after: Ledger, number: StationNumber) -> Int {
   airtime(after, number) - airtime(before, number)
 }
 
-// A slow station can't crowd out a fast one. Take any ledger, and two stations that have equal
-// quanta and equal deficits. While both stay active, their gains are never more than one
-// transmission apart. The other stations may have any quanta, and may come and go. `turn` is the
-// station, if any, that has been chosen and has yet to send.
+// Setting the same weight again isn't a change, and nor is a call that's refused.
+spec fn Step.keeps_weight(self, number: StationNumber, weight: Weight) -> Bool {
+  not (self is :set_weight(whose, new) and whose == number and new != weight and 1 <= new <= 1000)
+}
+
+spec fn keeps_weight(ledger: Ledger, steps: [Step], number: StationNumber) -> Bool {
+  every step in steps { step.keeps_weight(number, weight_of(ledger, number)) }
+}
+
+spec fn airtime_before_weight(ledger: Ledger, number: StationNumber) -> Int {
+  if ledger.stations.get(number) is some(station) { station.airtime_before_weight_us } else { 0 }
+}
+
+spec fn has_same_weight(before: Ledger, after: Ledger, number: StationNumber) -> Bool {
+  weight_of(after, number) == weight_of(before, number)
+    and airtime_before_weight(after, number) == airtime_before_weight(before, number)
+}
+
+spec fn rises_so_far(ledger: Ledger, number: StationNumber) -> Int {
+  if ledger.stations.get(number) is some(station) { station.rises_after(0) } else { 0 }
+}
+
+// How far charges raised a station's deficit between two states, if its weight didn't change.
+spec fn rises(before: Ledger, after: Ledger, number: StationNumber) -> Int {
+  rises_so_far(after, number) - rises_so_far(before, number)
+}
+
+// Two states of a ledger. `longest_us` is the longest weighted transmission that a law counts.
+pub data Stretch { before: Ledger, after: Ledger, longest_us: i128 = 0 }
+
+// Whether a's weighted gain (gain × 100 / weight) is at most `most_us` more than b's. Both sides
+// are multiplied by the two weights, so that nothing is rounded.
+spec fn Stretch.leads_by_at_most(self, a: StationNumber, b: StationNumber, most_us: Int) -> Bool {
+  (weight_a, weight_b) = (weight_of(@before, a), weight_of(@before, b))
+  gain(@before, @after, a) * 100 * weight_b - gain(@before, @after, b) * 100 * weight_a
+    <= most_us * weight_a * weight_b
+}
+
+// Air follows the weights. Take any ledger, and two stations that have equal quanta and equal
+// deficits. While both stay active and keep their weights, their weighted gains are never further
+// apart than the longest weighted transmission that either sends, plus 2 µs. The other stations may
+// have any quanta and weights, and may come and go. `turn` is the station, if any, that has been
+// chosen and has yet to send.
+pub fn air_follows_the_weights(
+  start: Ledger,
+  steps: [Step],
+  a: StationNumber,
+  b: StationNumber,
+  turn: StationNumber? = none,
+) -> Stretch {
+  proved require stays_active(start, steps, a) and stays_active(start, steps, b)
+  proved require keeps_weight(start, steps, a) and keeps_weight(start, steps, b)
+  proved require start.stations[a].quantum_us == start.stations[b].quantum_us
+  proved require start.stations[a].deficit_us == start.stations[b].deficit_us
+
+  claim result.leads_by_at_most(a, b, result.longest_us + 2)
+  claim result.leads_by_at_most(b, a, result.longest_us + 2)
+
+  var point = AccessPoint { ledger: start, turn }, longest_us: i128 = 0
+  for step in steps {
+    invariant has_same_weight(start, point.ledger, a) and has_same_weight(start, point.ledger, b)
+    invariant point.ledger.stations.get(a) is some(first)
+      and point.ledger.stations.get(b) is some(second)
+      and first.is_active
+      and second.is_active
+      and first.quantum_us == second.quantum_us
+      and first.deficit_us - second.deficit_us
+        == rises(start, point.ledger, a) - rises(start, point.ledger, b)
+      and (first.deficit_us - second.deficit_us).abs() <= longest_us
+      and (point.turn != a or first.deficit_us <= second.deficit_us)
+      and (point.turn != b or second.deficit_us <= first.deficit_us)
+
+    is_their_turn = point.turn == a or point.turn == b
+    weighted_us = point.take_step(step)
+    if is_their_turn { longest_us = max(longest_us, weighted_us) }
+  }
+
+  stretch = Stretch { before: start, after: point.ledger, longest_us }
+  proof rounding_costs_2_us(stretch, a, b, longest_us)
+  proof rounding_costs_2_us(stretch, b, a, longest_us)
+  stretch
+}
+
+// A slow station can't crowd out a fast one. This is the same law for two stations whose weights
+// are
+// 100. Nothing is rounded, so their gains are never more than one transmission apart.
 pub fn equal_quanta_give_equal_airtime(
   start: Ledger,
   steps: [Step],
@@ -65,6 +179,8 @@ pub fn equal_quanta_give_equal_airtime(
   proved require stays_active(start, steps, a) and stays_active(start, steps, b)
   proved require start.stations[a].quantum_us == start.stations[b].quantum_us
   proved require start.stations[a].deficit_us == start.stations[b].deficit_us
+  proved require weight_of(start, a) == 100 and weight_of(start, b) == 100
+  proved require keeps_weight(start, steps, a) and keeps_weight(start, steps, b)
 
   claim (gain(start, result, a) - gain(start, result, b)).abs() <= longest_us
 
@@ -75,13 +191,15 @@ pub fn equal_quanta_give_equal_airtime(
       and first.is_active
       and second.is_active
       and first.quantum_us == second.quantum_us
+      and first.weight == 100
+      and second.weight == 100
       and first.deficit_us - second.deficit_us
         == gain(start, point.ledger, a) - gain(start, point.ledger, b)
       and (first.deficit_us - second.deficit_us).abs() <= longest_us
       and (point.turn != a or first.deficit_us <= second.deficit_us)
       and (point.turn != b or second.deficit_us <= first.deficit_us)
 
-    point.take_step(step)
+    _ = point.take_step(step)
   }
 
   point.ledger
@@ -91,6 +209,7 @@ spec fn Step.is_within(self, quantum_us: u64, longest_us: u64) -> Bool {
   match self {
     :add(_, quantum) => quantum == quantum_us
     :send(frame) => frame.exact_charge() <= longest_us
+    :set_weight(_, weight) => weight == 100
     :set_active(_, _) | :ask => true
   }
 }
@@ -112,6 +231,7 @@ spec fn AccessPoint.is_in_order(self, quantum_us: u64, longest_us: u64) -> Bool 
   (if @turn is some(chosen) { debt(@ledger, chosen) == 0 })
     and every number, station in @ledger.stations {
       station.quantum_us == quantum_us
+        and station.weight == 100
         and debt(@ledger, number) <= longest_us
         and debt(@ledger, number) <= @ledger.allowance_us
     }
@@ -134,10 +254,8 @@ fn AccessPoint.take_fair_step(edit self, step: Step, quantum_us: u64, longest_us
     }
   }
 
-  @take_step(step)
+  _ = @take_step(step)
 }
-
-pub data Stretch { before: Ledger, after: Ledger }
 
 // The allowance forgives nothing that was charged in turn. Give a new ledger any history with equal
 // quanta. If a station then goes idle or becomes active, every station owes just what it did.
@@ -279,5 +397,44 @@ proof fn total_is_bounded(was: Accounts, now: Accounts, most_us: Int) {
     total_without(was, number)
     total_without(now, number)
     total_is_bounded(was.without(number), now.without(number), most_us)
+  }
+}
+
+// Each station's rises are within 1 µs of its weighted gain, which is where the laws' 2 µs are
+// from.
+proof fn rounding_costs_2_us(stretch: Stretch, a: StationNumber, b: StationNumber, most_us: Int) {
+  spec before = stretch.before
+  spec after = stretch.after
+
+  claim if has_same_weight(before, after, a)
+      and has_same_weight(before, after, b)
+      and rises(before, after, a) - rises(before, after, b) <= most_us {
+    stretch.leads_by_at_most(a, b, most_us + 2)
+  }
+
+  roundings_add_up(rounded_gain(before, after, a), rounded_gain(before, after, b), most_us)
+}
+
+// Just the numbers, since the prover can't do this algebra on whole ledgers.
+spec data RoundedGain { airtime_us: Int, rises_us: Int, weight: Weight }
+
+spec fn RoundedGain.is_close(self) -> Bool {
+  (@airtime_us * 100 - @rises_us * @weight).abs() < @weight
+}
+
+spec fn rounded_gain(before: Ledger, after: Ledger, number: StationNumber) -> RoundedGain {
+  claim if has_same_weight(before, after, number) { result.is_close() }
+
+  RoundedGain {
+    airtime_us: gain(before, after, number),
+    rises_us: rises(before, after, number),
+    weight: weight_of(before, number),
+  }
+}
+
+proof fn roundings_add_up(a: RoundedGain, b: RoundedGain, most_us: Int) {
+  claim if a.is_close() and b.is_close() and a.rises_us - b.rises_us <= most_us {
+    a.airtime_us * 100 * b.weight - b.airtime_us * 100 * a.weight
+      <= (most_us + 2) * a.weight * b.weight
   }
 }

@@ -41,6 +41,36 @@ test "a run carries on after a refusal, and while another station comes and goes
   expect airtimes(equal_quanta_give_equal_airtime(start, steps, 1, 2, 100)) == [200, 200, 100]
 }
 
+fn weighted(weights: [u64]) -> Ledger {
+  var ledger = all_active(List.filled_by(weights.size, at => (u64(at + 1), u64(300))))
+  for at, weight in weights { ledger.set_weight(u64(at + 1), weight) }
+  ledger
+}
+
+test "the law of weights applies to ordinary runs" (frames_us: List<u16>, a: Weight, b: Weight) {
+  steps = turns(frames_us.map(us => u64(us)))
+  stretch = air_follows_the_weights(weighted([a, 100, b]), steps, 1, 3)
+  expect stretch.after.total_airtime_us == frames_us.sum(us => u64(us))
+  expect stretch.longest_us <= (Int(frames_us.max() else 0) * 100).ceil_div(min(a, b))
+}
+
+test "two stations can get one weighted transmission apart, and a third's doesn't count" {
+  steps = [Step.set_weight(1, 25), :set_weight(2, 0), :set_weight(3, 1)] + turns([900, 0])
+  stretch = air_follows_the_weights(weighted([25, 300, 100]), steps + turns([3, 900]), 1, 2)
+  expect (airtimes(stretch.after), stretch.longest_us) == ([900, 3, 900], 3600)
+}
+
+// Station 1 has 0.9 µs of weighted air paid for by earlier rounding, and station 2 has none.
+test "rounding can put two stations more than 1 µs past a weighted transmission apart" {
+  var start = weighted([1000, 1000])
+  _ = start.charge(1, lasting(1))
+  _ = start.charge(2, lasting(10))
+  stretch = air_follows_the_weights(start, turns([9, 10, 1, 100]), 1, 2)
+
+  // In weighted airtime, that's 11.9 and 0.1, where the longest transmission is 10.
+  expect (airtimes(stretch.after), stretch.longest_us) == ([1 + 119, 10 + 1], 10)
+}
+
 const two_stations: List<Step> = [:add(1, 300), :add(2, 300), :set_active(2, true)]
 
 test "a transmission in turn is owed in full, however long it is" {

@@ -6,15 +6,10 @@ pub type Weight = u16 where 1 <= it <= 1000
 
 const default_weight = 100
 
-// Airtime × 100 / weight, rounded up, in unbounded arithmetic.
-pub spec fn exact_weighted(airtime_us: Int, weight: Weight) -> Int {
-  (airtime_us * 100 + weight - 1) / weight
-}
-
 // What a station's rises since its weight last changed add up to, after it's charged this much
 // more.
 pub spec fn Station.rises_after(self, charge_us: Int) -> Int {
-  exact_weighted(@airtime_us - @airtime_before_weight_us + charge_us, @weight)
+  ((@airtime_us - @airtime_before_weight_us + charge_us) * 100 + @weight - 1) / @weight
 }
 
 // How far a charge raises a station's deficit. It's the running total that's rounded up, and not
@@ -24,16 +19,14 @@ fn Station.rise_us(self, charge_us: u64) -> i128 {
 
   claim result == @rises_after(charge_us) - @rises_after(0)
 
-  // A charge never earns credit, and rounding never moves it by a whole microsecond. So at weight
-  // 100, the rise is the charge.
-  claim result >= 0
-  claim (result - 1) * @weight < charge_us * 100 < (result + 1) * @weight
-
   earlier_us = i128(@airtime_us - @airtime_before_weight_us)
   weighted(earlier_us + charge_us, @weight) - weighted(earlier_us, @weight)
 }
 
+// Rounds up.
 fn weighted(airtime_us: i128, weight: Weight) -> i128 {
+  proved require 0 <= airtime_us <= 2 * u64.max_value()
+
   (airtime_us * default_weight + weight - 1) / weight
 }
 
