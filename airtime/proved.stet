@@ -205,6 +205,132 @@ pub fn equal_quanta_give_equal_airtime(
   point.ledger
 }
 
+spec fn Step.has_quantum(self, quantum_us: u64) -> Bool {
+  if self is :add(_, quantum) { quantum == quantum_us } else { true }
+}
+
+// How far a station is behind the front of the line, or would be if it came back owing it all.
+spec fn debt(ledger: Ledger, number: StationNumber) -> Int {
+  station = ledger.stations.get(number) else return 0
+  station.deficit_us - if station.is_active { ledger.baseline_us } else { 0 }
+}
+
+// The debt that requests took off a station between two states, if its weight didn't change.
+spec fn paid_off(before: Ledger, after: Ledger, number: StationNumber) -> Int {
+  debt(before, number) + rises(before, after, number) - debt(after, number)
+}
+
+// The quanta are equal, and nobody is more than one weighted transmission in debt, because only a
+// station with no debt is given a turn. So no debt is over the allowance either.
+spec fn AccessPoint.is_in_order(self, quantum_us: u64, longest_us: Int) -> Bool {
+  longest_us >= 0
+    and (if @turn is some(chosen) { debt(@ledger, chosen) == 0 })
+    and every number, station in @ledger.stations {
+      station.quantum_us == quantum_us
+        and debt(@ledger, number) <= longest_us
+        and debt(@ledger, number) <= @ledger.allowance_us
+    }
+}
+
+// One step of the next laws. Debt is only ever paid off by the same amount for all who are active.
+// This takes and returns the longest weighted transmission so far.
+fn AccessPoint.take_fair_step(edit self, step: Step, quantum_us: u64, longest_us: i128) -> i128 {
+  proved require @is_in_order(quantum_us, longest_us) and step.has_quantum(quantum_us)
+
+  claim result >= longest_us
+  claim @is_in_order(quantum_us, result) by { cases step }
+  claim if step is :set_active(_, _) {
+    every number: StationNumber { debt(@ledger, number) == debt(old @ledger, number) }
+  }
+
+  claim every stayer: StationNumber {
+    if is_active(old @ledger, stayer)
+        and step != :set_active(stayer, false)
+        and step.keeps_weight(stayer, weight_of(old @ledger, stayer)) {
+      is_active(@ledger, stayer) and every other: StationNumber {
+        if step.keeps_weight(other, weight_of(old @ledger, other)) {
+          paid_off(old @ledger, @ledger, other) <= paid_off(old @ledger, @ledger, stayer)
+        }
+      }
+    }
+  }
+
+  max(longest_us, @take_step(step))
+}
+
+// The allowance forgives nothing that was charged in turn. Give a new ledger any history with equal
+// quanta, and any weights. If a station then goes idle or becomes active, every station owes just
+// what it did.
+pub fn nothing_in_turn_is_forgiven(
+  history: [Step],
+  number: StationNumber,
+  is_now_active: Bool,
+  quantum_us: u64,
+) -> Stretch {
+  proved require every step in history { step.has_quantum(quantum_us) }
+
+  claim every other: StationNumber { debt(result.after, other) == debt(result.before, other) }
+
+  var point = AccessPoint { ledger: Ledger.new() }, longest_us: i128 = 0
+  for step in history {
+    invariant point.is_in_order(quantum_us, longest_us)
+
+    longest_us = point.take_fair_step(step, quantum_us, longest_us)
+  }
+
+  before = copy point.ledger
+  _ = point.take_fair_step(:set_active(number, is_now_active), quantum_us, longest_us)
+  Stretch { before, after: point.ledger }
+}
+
+// Nobody wins air by going idle and coming back. Give a new ledger any history, and then any more
+// steps, with equal quanta throughout. If `stayer` is active for all of those steps, and neither it
+// nor `other` changes weight in them, then `other` gains at most two weighted transmissions on it,
+// plus 2 µs, however often any station comes and goes. The history's transmissions count too, since
+// the stayer may still owe one.
+pub fn coming_back_wins_no_weighted_air(
+  history: [Step],
+  steps: [Step],
+  stayer: StationNumber,
+  other: StationNumber,
+  quantum_us: u64,
+) -> Stretch {
+  proved require every step in history { step.has_quantum(quantum_us) }
+  proved require every step in steps { step.has_quantum(quantum_us) }
+
+  claim if stays_active(result.before, steps, stayer)
+      and keeps_weight(result.before, steps, stayer)
+      and keeps_weight(result.before, steps, other) {
+    result.leads_by_at_most(other, stayer, 2 * result.longest_us + 2)
+  }
+
+  var point = AccessPoint { ledger: Ledger.new() }, longest_us: i128 = 0
+  for step in history {
+    invariant point.is_in_order(quantum_us, longest_us)
+
+    longest_us = point.take_fair_step(step, quantum_us, longest_us)
+  }
+
+  before = copy point.ledger
+  for step in steps {
+    invariant point.is_in_order(quantum_us, longest_us) and debt(before, stayer) <= longest_us
+    invariant if stays_active(before, steps, stayer)
+        and keeps_weight(before, steps, stayer)
+        and keeps_weight(before, steps, other) {
+      is_active(point.ledger, stayer)
+        and has_same_weight(before, point.ledger, stayer)
+        and has_same_weight(before, point.ledger, other)
+        and paid_off(before, point.ledger, other) <= paid_off(before, point.ledger, stayer)
+    }
+
+    longest_us = point.take_fair_step(step, quantum_us, longest_us)
+  }
+
+  stretch = Stretch { before, after: point.ledger, longest_us }
+  proof rounding_costs_2_us(stretch, other, stayer, 2 * longest_us)
+  stretch
+}
+
 spec fn Step.is_within(self, quantum_us: u64, longest_us: u64) -> Bool {
   match self {
     :add(_, quantum) => quantum == quantum_us
@@ -214,78 +340,15 @@ spec fn Step.is_within(self, quantum_us: u64, longest_us: u64) -> Bool {
   }
 }
 
-// How far a station is behind the front of the line, or would be if it came back owing it all.
-spec fn debt(ledger: Ledger, number: StationNumber) -> Int {
-  station = ledger.stations.get(number) else return 0
-  station.deficit_us - if station.is_active { ledger.baseline_us } else { 0 }
-}
-
-// The debt that requests took off a station between two states of a ledger.
-spec fn paid_off(before: Ledger, after: Ledger, number: StationNumber) -> Int {
-  debt(before, number) + gain(before, after, number) - debt(after, number)
-}
-
-// The quanta are equal, and nobody is more than one transmission in debt, because only a station
-// with no debt is given a turn. So no debt is over the allowance either.
-spec fn AccessPoint.is_in_order(self, quantum_us: u64, longest_us: u64) -> Bool {
-  (if @turn is some(chosen) { debt(@ledger, chosen) == 0 })
-    and every number, station in @ledger.stations {
-      station.quantum_us == quantum_us
-        and station.weight == 100
-        and debt(@ledger, number) <= longest_us
-        and debt(@ledger, number) <= @ledger.allowance_us
-    }
-}
-
-// One step of the next laws. Debt is only ever paid off by the same amount for all who are active.
-fn AccessPoint.take_fair_step(edit self, step: Step, quantum_us: u64, longest_us: u64) {
-  proved require @is_in_order(quantum_us, longest_us) and step.is_within(quantum_us, longest_us)
-
-  claim @is_in_order(quantum_us, longest_us)
-  claim if step is :set_active(_, _) {
-    every number: StationNumber { debt(@ledger, number) == debt(old @ledger, number) }
+spec fn is_unweighted(ledger: Ledger) -> Bool {
+  every number: StationNumber {
+    weight_of(ledger, number) == 100 and airtime_before_weight(ledger, number) == 0
   }
-
-  claim every stayer: StationNumber {
-    if is_active(old @ledger, stayer) and step != :set_active(stayer, false) {
-      is_active(@ledger, stayer) and every other: StationNumber {
-        paid_off(old @ledger, @ledger, other) <= paid_off(old @ledger, @ledger, stayer)
-      }
-    }
-  }
-
-  _ = @take_step(step)
 }
 
-// The allowance forgives nothing that was charged in turn. Give a new ledger any history with equal
-// quanta. If a station then goes idle or becomes active, every station owes just what it did.
-pub fn nothing_in_turn_is_forgiven(
-  history: [Step],
-  number: StationNumber,
-  is_now_active: Bool,
-  quantum_us: u64,
-  longest_us: u64,
-) -> Stretch {
-  proved require every step in history { step.is_within(quantum_us, longest_us) }
-
-  claim every other: StationNumber { debt(result.after, other) == debt(result.before, other) }
-
-  var point = AccessPoint { ledger: Ledger.new() }
-  for step in history {
-    invariant point.is_in_order(quantum_us, longest_us)
-
-    point.take_fair_step(step, quantum_us, longest_us)
-  }
-
-  before = copy point.ledger
-  point.take_fair_step(:set_active(number, is_now_active), quantum_us, longest_us)
-  Stretch { before, after: point.ledger }
-}
-
-// Nobody wins air by going idle and coming back. Give a new ledger any history, and then any more
-// steps, with equal quanta throughout. If `stayer` is active for all of those steps, no station
-// gains more than two transmissions on it, however often that station or any other comes and goes.
-// The stayer may itself have just come back, as the last step of the history.
+// Where every weight is always 100, nothing is rounded, and the last law needs no 2 µs: no station
+// gains more than two transmissions on the stayer, however often that station or any other comes
+// and goes. The stayer may itself have just come back, as the last step of the history.
 pub fn coming_back_wins_no_air(
   history: [Step],
   steps: [Step],
@@ -315,29 +378,29 @@ pub fn coming_back_wins_no_air(
 
   var point = AccessPoint { ledger: Ledger.new() }
   for step in history {
-    invariant point.is_in_order(quantum_us, longest_us)
+    invariant point.is_in_order(quantum_us, longest_us) and is_unweighted(point.ledger)
 
-    point.take_fair_step(step, quantum_us, longest_us)
+    _ = point.take_fair_step(step, quantum_us, longest_us)
   }
 
   before = copy point.ledger
   for step in steps {
-    invariant point.is_in_order(quantum_us, longest_us)
+    invariant point.is_in_order(quantum_us, longest_us) and is_unweighted(point.ledger)
     invariant if stays_active(before, steps, stayer) {
       is_active(point.ledger, stayer) and every other: StationNumber {
         paid_off(before, point.ledger, other) <= paid_off(before, point.ledger, stayer)
       }
     }
 
-    point.take_fair_step(step, quantum_us, longest_us)
+    _ = point.take_fair_step(step, quantum_us, longest_us)
   }
 
   Stretch { before, after: point.ledger }
 }
 
-// Nobody is shut out. For as long as a station is active and gets no air, all the others together
-// get at most two transmissions each. That covers the wait of a station that has just come back,
-// and the wait of the others when it does.
+// Nobody is shut out, where every weight is always 100. For as long as a station is active and gets
+// no air, all the others together get at most two transmissions each. That covers the wait of a
+// station that has just come back, and the wait of the others when it does.
 pub fn no_wait_is_long(
   history: [Step],
   steps: [Step],

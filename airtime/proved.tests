@@ -76,8 +76,16 @@ const two_stations: List<Step> = [:add(1, 300), :add(2, 300), :set_active(2, tru
 test "a transmission in turn is owed in full, however long it is" {
   frame_us: u64 = each(900, 20_001, 5_000_000)
   history = two_stations + turns([frame_us]) + [Step.set_active(2, false)]
-  after = nothing_in_turn_is_forgiven(history, 2, true, 300, frame_us).after
+  after = nothing_in_turn_is_forgiven(history, 2, true, 300).after
   expect after.stations[2].is_active and after.stations[2].deficit_us == Int(frame_us)
+}
+
+test "a weighted transmission in turn is owed in full, even after the weight changes" {
+  (weight, owed_us) = each((1, 1_200_000), (25, 48_000), (1000, 1200))
+  sent = [Step.set_weight(2, u64(weight))] + turns([12_000])
+  history = two_stations + sent + [Step.set_weight(2, 100), :set_active(2, false)]
+  after = nothing_in_turn_is_forgiven(history, 2, true, 300).after
+  expect after.stations[2].is_active and after.stations[2].deficit_us == owed_us
 }
 
 test "a station that comes back gains one transmission if it starts level, and two at most" {
@@ -117,6 +125,40 @@ test "the law of coming back applies to ordinary runs" (rounds: List<Round>) {
   history = two_stations + [Step.add(3, 300)]
   stretch = coming_back_wins_no_air(history, steps, 2, 300, u16.max_value())
   expect stretch.after.total_airtime_us == rounds.sum(it => u64(it.frame_us))
+}
+
+test "the weighted law of coming back applies to ordinary runs" (
+  rounds: List<Round>,
+  weights: (Weight, Weight),
+) {
+  steps = rounds.flat_map(it => {
+    [Step.set_active(1, it.is_1_active), :set_active(3, it.is_3_active)] + turns([it.frame_us])
+  })
+
+  weighing: List<Step> = [:set_weight(1, weights.0), :set_weight(2, weights.1)]
+  history = two_stations + [Step.add(3, 300)] + weighing
+  stretch = coming_back_wins_no_weighted_air(history, steps, 2, 1, 300)
+  expect stretch.after.total_airtime_us == rounds.sum(it => u64(it.frame_us))
+}
+
+// Station 2's frame, at the weight that it had then, is worth 3,600 µs, and so is each of station
+// 1's.
+test "a station that comes back can gain two weighted transmissions, and one may be from an old weight" {
+  weighing: List<Step> = [:set_weight(1, 300), :set_weight(2, 25)]
+  history = two_stations + weighing + turns([900]) + [Step.set_weight(2, each(25, 100))]
+  steps = [Step.set_active(1, true)] + turns([10_800, 10_800, 900])
+  waited = coming_back_wins_no_weighted_air(history, steps[..5], 2, 1, 300)
+  expect (airtimes(waited.after), waited.longest_us) == ([21_600, 900], 3600)
+  served = coming_back_wins_no_weighted_air(history, steps, 2, 1, 300)
+  expect airtimes(served.after) == [21_600, 1800]
+}
+
+// Each frame would round to nothing, or to a whole microsecond, if going idle restarted the count.
+test "a station that goes idle after every short frame gets just its weight's share" {
+  round: List<Step> = [:set_active(1, true), :ask, :send(lasting(1)), :set_active(1, false)]
+  history = two_stations + [Step.set_weight(1, 1000)]
+  steps = List.filled(1100, round).flat_map(it => it)
+  expect airtimes(coming_back_wins_no_weighted_air(history, steps, 2, 1, 300).after) == [1000, 100]
 }
 
 test "the longest wait is two transmissions for each other station" {
