@@ -1,7 +1,9 @@
 # Notes
 
 ## Open questions
-None.
+- Does rule 6's "two such transmissions" count those from before the last change of weight? It's
+  taken to, at the weight that they were charged at. Otherwise the rule can't hold, because setting a
+  weight moves no deficit: a station that sends 900 µs at weight 25 still owes 3,600 µs at weight 100.
 
 ## Rules that must always hold
 1. No transmission is charged less than the time that its bytes took at its rate, rounded up to a

@@ -129,6 +129,9 @@ Of the library, for all inputs:
 
 - A charge is exactly the formula above, so it's never less than the time that the bytes took,
   counting every retry. It goes to that station alone, and the stations' airtimes add up to the total.
+- A deficit rises exactly as "Weights" says: never by less than zero, and always within 1 µs of the
+  charge × 100 / the weight. Only a change of weight restarts the rounding. Setting a weight moves
+  no deficit, and setting the same one changes nothing.
 - No counter wraps. A call is refused in just the cases in the table, with that name, and then
   changes nothing. No call panics.
 - A request tops up each active station by exactly its quantum. It names the active station with the
@@ -140,36 +143,47 @@ Of the library, for all inputs:
   allowance of the lowest deficit among the other active stations, ahead or behind.
 
 Of runs of any length, in which only the chosen station sends, at most once for each request.
-Stations may be added, go idle and come back at any point, and any call may be refused. "A
-transmission" here is the longest one in the run, with its retries.
+Stations may be added, go idle and come back at any point, and any call may be refused. *Weighted*
+airtime is airtime × 100 / weight. "A weighted transmission" is the longest one in the run, with its
+retries, at the weight that it was charged at, and rounded up.
 
-- **Equal shares.** From any moment when two stations have equal quanta and equal deficits, and for
-  as long as both stay active, the airtimes that they get are at most one transmission apart. The
-  other stations' quanta don't matter.
+- **Air follows the weights.** From any moment when two stations have equal quanta and equal
+  deficits, and for as long as both stay active and keep their weights, the weighted airtimes that
+  they get are at most one weighted transmission apart, plus 2 µs. The other stations' quanta,
+  weights and transmissions don't matter.
 - **Coming back wins nothing.** If all quanta are equal, then while a station stays active, no other
-  gains more than two transmissions on it, however often that one goes idle and comes back.
+  gains more weighted airtime on it than two weighted transmissions, plus 2 µs, however often that
+  one goes idle and comes back. Neither of the two may change its weight meanwhile.
+- **Nothing is forgiven.** If all quanta are equal, the allowance takes no debt off any station,
+  whatever the weights are and however they change.
+
+Of such runs in which every weight is always 100. "A transmission" is the longest one in the run,
+with its retries.
+
+- The first two laws hold without the 2 µs: the bounds are one transmission, and two.
 - **Nobody is shut out.** If all quanta are equal, an active station waits for at most two
   transmissions' worth of air for each other station. That goes for one that has just come back,
   and for those that it comes back to.
-- **Nothing is forgiven.** If all quanta are equal, the allowance takes no debt off any station.
 
-These laws are in airtime/proved.stet, and tests reach each of their bounds. Here is where they stop:
+These laws are in airtime/proved.stet, and tests reach each of their bounds, apart from some or all
+of the 2 µs. Here is where they stop:
 
 - They say nothing of a run in which a station is charged out of turn, as it may be in a log. There
   it's proved how far from the others a station starts. How many turns that comes to is only tested.
-- The last three are false with unequal quanta (see NOTES.md).
-- For the last three, the run is the ledger's whole life. A charge out of turn or an unequal quantum
-  still counts against them, and a very long transmission still widens their bounds, however long ago
-  it was.
+- Those that ask for all quanta to be equal are false otherwise (see NOTES.md).
+- For those, the run is the ledger's whole life. A charge out of turn or an unequal quantum still
+  counts against them, and a very long transmission, or one at a very low weight, still widens their
+  bounds, however long ago it was.
 - A wait is bounded in airtime, not in requests, since a station that's charged nothing keeps its
   place.
 
-Of the command, it's proved that a share is rounded to the nearest hundredth of a percent, with a
-half going up, and is never over 100%, and that its own indexes and lookups can't fail.
+Of the command, it's proved that a share or a target is rounded to the nearest hundredth of a
+percent, with a half going up, and is never over 100%, and that its own indexes and lookups can't fail.
 
 ## What's only tested
 
-The rest of the command: reading the log, feeding the ledger, and which numbers are printed and how.
-Its whole output and exit code are compared with a separate model's (src/model.tests), on drawn logs
-and on damaged copies of the demo. The demo is also tried with drawn mixes of line endings.
-test/run.sh runs the built command with 2,007 stations, and with 250,000 frames out of turn.
+The rest of the command: reading the log, feeding the ledger, which weights a target is a share of,
+and which numbers are printed and how. Its whole output and exit code are compared with a separate
+model's (src/model.tests), on drawn logs and on damaged copies of the demo. The demo is also tried
+with drawn mixes of line endings. test/run.sh runs the built command with 2,007 stations, with and
+without weights, and with 250,000 frames out of turn.

@@ -37,6 +37,8 @@ pub fn AccessPoint.take_step(edit self, step: Step) -> i128 {
         charge_us = @ledger.charge(chosen, frame)
         weight = weight_of(@ledger, chosen)
         weighted_us = (i128(charge_us) * 100 + weight - 1) / weight
+
+        // Only the sender's deficit rises, and by no more than its charge rounded up by itself.
         prove rises(before, @ledger, chosen)
           == @ledger.stations[chosen].deficit_us - before.stations[chosen].deficit_us
         prove 0 <= rises(before, @ledger, chosen) <= weighted_us
