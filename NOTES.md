@@ -1,9 +1,10 @@
 # Notes
 
 ## Open questions
-- Does rule 6's "two such transmissions" count those from before the last change of weight? It's
-  taken to, at the weight that they were charged at. Otherwise the rule can't hold, because setting a
-  weight moves no deficit: a station that sends 900 µs at weight 25 still owes 3,600 µs at weight 100.
+- Should a station that joins again "like any new station" also start with a deficit of zero? It
+  doesn't: it still owes what it left with, as an idle station would. Otherwise rules 6 and 7 can't
+  hold. Station 1 could leave and join after each frame, owe nothing, win every tie, and shut
+  station 2 out for good. One that left owing nothing does start at zero.
 
 ## Rules that must always hold
 1. No transmission is charged less than the time that its bytes took at its rate, rounded up to a
@@ -18,11 +19,11 @@
    as the ledger says. Their weighted airtimes (airtime × 100 / weight) from then on are never further
    apart than their longest weighted transmission, rounded up, plus 2 µs. If both weights are 100,
    it's one transmission, with no 2 µs.
-6. Nobody wins air by going idle and coming back. If all quanta are equal and stations are served as
-   the ledger says, then while no weight changes, no station gains more weighted airtime than two
-   weighted transmissions, rounded up, plus 2 µs, on one that stays active. That's the longest in the
-   ledger's life, at the weight that it was charged at. If every weight is always 100, it's two
-   transmissions, with no 2 µs.
+6. Nobody wins air by going idle or leaving, and coming back. If all quanta are equal and stations are
+   served as the ledger says, then while no weight changes, no station gains more weighted airtime than
+   two weighted transmissions, rounded up, plus 2 µs, on one that stays active. That's the longest in
+   the ledger's life, at the weight that it was charged at, even from before the last change of weight.
+   If every weight is always 100, it's two transmissions, with no 2 µs.
 7. Nobody is shut out: on the same terms, and with every weight always 100, an active station never
    waits for more airtime than two transmissions for each other station, whether it or another has
    just come back. At other weights, rule 6 limits the wait.
@@ -35,6 +36,8 @@
     × 100 / its weight, rounded up. Going idle, coming back or being forgiven doesn't restart that count.
 11. A weight is a whole number from 1 to 1,000, and starts at 100. Setting one moves no deficit, and
     setting the one that a station already has changes nothing in the ledger.
+12. A station that has left is never topped up, charged or named until it joins again.
+13. The airtimes in the report add up to all that was charged, whoever has left.
 
 ## Other rules
 - A deficit is a debt: a charge raises it, a top-up lowers it, and below zero it's credit.
@@ -51,14 +54,19 @@
   station can win air by going idle at the right times.
 - A quantum has no limit. A huge one, such as 2^62, can leave every request and every change of
   activity refused, each with a named error.
-- A station can't be removed or given a new quantum. A number that's reused keeps its account.
+- A station only gets a new quantum by leaving and joining again. The account goes with the number,
+  so another device that's given that number takes over its airtime and its debt.
+- Leaving puts a station's weight back to 100, which is a change of weight if it had another. A guest's
+  low weight has to be set again each time that it joins.
+- A station that leaves during its turn can't be charged for it, so log its last `tx` before its `leave`.
 - A log needn't end with a line break.
 - `served:` lists the ledger's answer to each `next`, whichever station then sends.
 - A transmission is charged to its station even if that station is idle, or wasn't the one chosen.
 - Only a rise costs a station its place. With equal quanta, one that's chosen and charged nothing
   stays at the front, so an access point has to mark a station idle when it has nothing to send.
 - A rate of zero is refused. A frame of zero bytes and a quantum of zero are allowed.
-- A station can be added only once. Marking it idle or active when it already is does nothing.
+- A station can't be added again unless it has left. Marking it idle or active when it already is does
+  nothing.
 - A replay takes the log as it is: a `next` doesn't send anything, and a `tx` needs no `next`.
 - A byte-order mark at the start of a log is skipped.
 - Shares and targets are rounded one by one to two places, a half going up, so they may not add up to
