@@ -14,7 +14,7 @@ part of airtime
 pub fn Ledger.set_active(edit self, number: StationNumber, is_active: Bool) fails Refusal {
   spec drift_us = (old self).drift_us()
 
-  claim if (old @stations).get(number) is some(before) {
+  claim if (old @stations).get(number) is some(before) and not before.has_left {
     if before.is_active == is_active {
       succeeds and identical(self, old self)
     } else if has_room_to_rebase(old @stations, drift_us) {
@@ -30,6 +30,7 @@ pub fn Ledger.set_active(edit self, number: StationNumber, is_active: Bool) fail
               was.deficit_us
             })
           and now.airtime_us == was.airtime_us
+          and now.has_left == was.has_left
           and now.quantum_us == was.quantum_us
           and now.weight == was.weight
           and now.airtime_before_weight_us == was.airtime_before_weight_us
@@ -50,6 +51,7 @@ pub fn Ledger.set_active(edit self, number: StationNumber, is_active: Bool) fail
   }
 
   station = @stations.get(number) else fail :unknown_station
+  if station.has_left { fail :unknown_station }
   if station.is_active == is_active { return }
 
   rebase(edit @stations, @drift_us())

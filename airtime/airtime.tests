@@ -54,13 +54,20 @@ fn Amount.us(self) -> u64 {
 // Only the two at the ends are refused.
 type AnyWeight = u64 where it <= 1001
 
-type Step = add(Few, Amount) | send(Few, Amount) | mark(Few, Bool) | weigh(Few, AnyWeight) | ask
+type Step =
+  | add(Few, Amount)
+  | send(Few, Amount)
+  | mark(Few, Bool)
+  | weigh(Few, AnyWeight)
+  | leave(Few)
+  | ask
 
 // The model works in numbers too wide to overflow, and only afterward looks at whether they fit.
 data Account {
   number: u64,
   quantum: i128,
   is_active: Bool,
+  has_left: Bool,
   deficit: i128,
   airtime: i128,
   weight: i128,
@@ -77,7 +84,8 @@ data Model {
 }
 
 fn Model.position(self, number: u64) -> Int {
-  @accounts.find_where(it => it.number == number) else fail Refusal.unknown_station
+  @accounts.find_where(it => it.number == number and not it.has_left)
+    else fail Refusal.unknown_station
 }
 
 fn Model.after(take self, step: Step) -> Model {
@@ -89,6 +97,7 @@ fn Model.after(take self, step: Step) -> Model {
         number,
         quantum: quantum.us(),
         is_active: false,
+        has_left: false,
         deficit: 0,
         airtime: 0,
         weight: 100,
@@ -131,6 +140,13 @@ fn Model.after(take self, step: Step) -> Model {
       if weight != next.accounts[at].weight { next.overpaid[number] = 0 }
       next.accounts[at].weight = weight
     }
+    :leave(number) => {
+      at = next.position(number)
+      next = next.after(:mark(number, false))
+      next.accounts[at].has_left = true
+      next.accounts[at].weight = 100
+      next.overpaid[number] = 0
+    }
     :ask => {
       for edit it in next.accounts {
         if it.is_active { it.deficit -= it.quantum }
@@ -156,6 +172,7 @@ fn Ledger.take_step(edit self, step: Step) -> u64? {
     :send(number, amount) => return @charge(number, lasting(amount.us()))
     :mark(number, is_active) => @set_active(number, is_active)
     :weigh(number, weight) => @set_weight(number, weight)
+    :leave(number) => @leave(number)
     :ask => return @choose_next()
   }
 
@@ -183,6 +200,7 @@ test "the ledger agrees with a plain model" (quantum: Amount, steps: List<Step>)
       number,
       quantum: it.quantum_us,
       is_active: it.is_active,
+      has_left: it.has_left,
       deficit: it.deficit_us,
       airtime: it.airtime_us,
       weight: it.weight,

@@ -7,8 +7,9 @@ pub type StationNumber = u64
 pub data Station {
   quantum_us: u64,
   is_active: Bool = false,
-  deficit_us: Int = 0,  // Charges raise it and top-ups lower it. Below zero, it's credit.
-  airtime_us: u64 = 0,  // The sum of all its charges.
+  has_left: Bool = false,  // Its account stays in the ledger while it's away.
+  deficit_us: Int = 0,     // Charges raise it and top-ups lower it. Below zero, it's credit.
+  airtime_us: u64 = 0,     // The sum of all its charges.
   weight: Weight = default_weight,
   airtime_before_weight_us: u64 = 0,  // Its airtime when its weight last changed.
 }
@@ -34,6 +35,11 @@ pub type Ledger {
   // An idle station never holds credit.
   claim every _, station in @stations { station.is_active or station.deficit_us >= 0 }
 
+  // A station that has left is idle, and has given up its weight.
+  claim every _, station in @stations {
+    if station.has_left { not station.is_active and station.weight == 100 }
+  }
+
   // No active station is below the baseline, so one that goes idle takes no credit with it.
   claim every _, station in @stations {
     if station.is_active { station.deficit_us >= @baseline_us }
@@ -52,6 +58,13 @@ pub type Ledger {
         and (was.is_active
           or now.deficit_us >= was.deficit_us
           or (now.is_active and now.deficit_us == @allowance_us))
+    }
+  }
+
+  // A station that has left is never topped up or charged.
+  claim every pub method {
+    every number, was in old @stations {
+      if was.has_left { @stations.get(number) == was }
     }
   }
 
@@ -114,7 +127,7 @@ pub fn Ledger.add_station(edit self, number: StationNumber, quantum_us: u64) fai
 pub fn Ledger.charge(edit self, number: StationNumber, sent: Transmission) -> u64 fails Refusal {
   spec due = sent.exact_charge()
 
-  claim if (old @stations).get(number) is some(before) {
+  claim if (old @stations).get(number) is some(before) and not before.has_left {
     rise = before.rises_after(due) - before.rises_after(0)
     if sent.bits_per_second == 0 {
       fails Refusal.zero_rate
@@ -132,6 +145,7 @@ pub fn Ledger.charge(edit self, number: StationNumber, sent: Transmission) -> u6
         and after.airtime_us == before.airtime_us + due
         and after.quantum_us == before.quantum_us
         and after.is_active == before.is_active
+        and not after.has_left
         and after.weight == before.weight
         and after.airtime_before_weight_us == before.airtime_before_weight_us
         and @allowance_us == max(old @allowance_us, rise)
@@ -152,6 +166,7 @@ pub fn Ledger.charge(edit self, number: StationNumber, sent: Transmission) -> u6
   claim @differs_only_at(number, old self)
 
   edit station = @stations.get(number) else fail :unknown_station
+  if station.has_left { fail :unknown_station }
   charge_us = sent.charge_us()
 
   // A station's airtime is part of the total, so it fits if the total does.

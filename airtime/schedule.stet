@@ -16,6 +16,7 @@ pub fn Ledger.choose_next(edit self) -> StationNumber? fails Refusal {
       == if result is some(chosen) { @stations[chosen].deficit_us } else { old @baseline_us }
   }
 
+  claim if succeeds and result is some(chosen) { not @stations[chosen].has_left }
   claim @allowance_us == old @allowance_us
 
   top_up(edit @stations)

@@ -32,7 +32,7 @@ fn weighted(airtime_us: i128, weight: Weight) -> i128 {
 
 // Gives an idle or active station a new weight, which applies to its charges from now on.
 pub fn Ledger.set_weight(edit self, number: StationNumber, weight: u64) fails Refusal {
-  claim if (old @stations).get(number) is some(before) {
+  claim if (old @stations).get(number) is some(before) and not before.has_left {
     if weight < 1 or weight > 1000 {
       fails Refusal.bad_weight
     } else if weight == before.weight {
@@ -52,6 +52,7 @@ pub fn Ledger.set_weight(edit self, number: StationNumber, weight: u64) fails Re
   claim @differs_only_at(number, old self) and @allowance_us == old @allowance_us
 
   edit station = @stations.get(number) else fail :unknown_station
+  if station.has_left { fail :unknown_station }
   new_weight = Weight.of(weight) else fail :bad_weight
   if station.weight == new_weight { return }
 

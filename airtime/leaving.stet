@@ -1,0 +1,44 @@
+// Stations that leave the network.
+
+part of airtime
+
+// Says that a station has left. If it's active, it first goes idle, just as by `set_active`. It
+// gives up its weight, but its airtime and its debt stay in `stations`.
+pub fn Ledger.leave(edit self, number: StationNumber) fails Refusal {
+  spec drift_us = (old self).drift_us()
+
+  claim if (old @stations).get(number) is some(before) and not before.has_left {
+    if not before.is_active {
+      succeeds
+        and @differs_only_at(number, old self)
+        and @stations[number].deficit_us == before.deficit_us
+    } else if has_room_to_rebase(old @stations, drift_us) {
+      succeeds and @baseline_us == 0 and every other, was in old @stations {
+        @stations.get(other) is some(now)
+          and now.deficit_us == was.deficit_us - (if was.is_active { drift_us } else { 0 })
+          and (other == number or now.differs_only_in_deficit(was))
+      }
+    } else {
+      fails Refusal.deficit_overflow
+    }
+  } else {
+    fails Refusal.unknown_station
+  }
+
+  claim if succeeds {
+    (before, after) = ((old @stations)[number], @stations[number])
+    after.has_left
+      and after.airtime_us == before.airtime_us
+      and after.quantum_us == before.quantum_us
+      and after.airtime_before_weight_us
+        == if before.weight == 100 { before.airtime_before_weight_us } else { before.airtime_us }
+  }
+
+  claim if fails { identical(self, old self) }
+  claim @stations.keys() == (old @stations).keys() and @allowance_us == old @allowance_us
+
+  // Only this first call can be refused.
+  @set_active(number, false)
+  @set_weight(number, default_weight)
+  @stations[number].has_left = true
+}
