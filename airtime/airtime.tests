@@ -92,8 +92,7 @@ fn Model.after(take self, step: Step) -> Model {
   var next = Model { ..self, answer: none }
   match step {
     :add(number, quantum) => {
-      if next.accounts.any(it => it.number == number) { fail Refusal.duplicate_station }
-      next.accounts.push(Account {
+      joined = Account {
         number,
         quantum: quantum.us(),
         is_active: false,
@@ -101,7 +100,14 @@ fn Model.after(take self, step: Step) -> Model {
         deficit: 0,
         airtime: 0,
         weight: 100,
-      })
+      }
+
+      if edit next.accounts.first_where(it => it.number == number) is some(account) {
+        if not account.has_left { fail Refusal.duplicate_station }
+        account = Account { ..joined, deficit: account.deficit, airtime: account.airtime }
+      } else {
+        next.accounts.push(joined)
+      }
     }
     :send(number, amount) => {
       at = next.position(number)

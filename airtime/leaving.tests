@@ -52,3 +52,49 @@ test "a station that has left isn't named or topped up, and its airtime can stil
   expect ledger.stations.values().map(it => it.airtime_us) == [100, 5000]
   expect ledger.total_airtime_us == 5100
 }
+
+test "a station joins again idle, with its new quantum and a weight of 100, and only once" {
+  var ledger = all_active([(1, 300)])
+  ledger.set_weight(1, 25)
+  ledger.leave(1)
+  ledger.add_station(1, 50)
+  expect ledger.stations[1] == Station { quantum_us: 50 }
+  expect ledger.add_station(1, 50) fails :duplicate_station
+}
+
+test "rounding starts afresh on a new visit, even at the same weight" {
+  var ledger = all_active([(1, 300)])
+  for deficit_us in [1, 2, 3] {
+    ledger.set_weight(1, 300)
+    _ = ledger.charge(1, lasting(1))
+    expect deficits(ledger) == [deficit_us]
+    ledger.leave(1)
+    ledger.add_station(1, 300)
+  }
+}
+
+test "a station that joins again keeps its airtime, and owes its debt up to the allowance" {
+  var ledger = all_active([(1, 300)])
+  ledger.add_station(2, 300)
+  for _ in 0..5 { _ = ledger.charge(2, lasting(10_000)) }
+  ledger.leave(2)
+  ledger.add_station(2, 300)
+  expect (deficits(ledger), ledger.stations[2].airtime_us) == ([0, 50_000], 50_000)
+  ledger.set_active(2, true)
+  expect deficits(ledger) == [0, 20_000]
+}
+
+// If it came back owing nothing, station 1 would win every tie, and station 2 would never send.
+test "a station that leaves and joins after every frame gets just its weight's share" {
+  (weight, frames) = each((100, [500, 500]), (25, [200, 800]), (300, [750, 250]))
+  var ledger = all_active([(1, 300), (2, 300)])
+  for _ in 0..1000 {
+    ledger.set_weight(1, u64(weight))
+    _ = serve(edit ledger, 1200)
+    ledger.leave(1)
+    ledger.add_station(1, 300)
+    ledger.set_active(1, true)
+  }
+
+  expect ledger.stations.values().map(it => Int(it.airtime_us / 1200)) == frames
+}

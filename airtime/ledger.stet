@@ -61,8 +61,8 @@ pub type Ledger {
     }
   }
 
-  // A station that has left is never topped up or charged.
-  claim every pub method {
+  // A station that has left is never topped up or charged until it joins again.
+  claim every pub method except [add_station] {
     every number, was in old @stations {
       if was.has_left { @stations.get(number) == was }
     }
@@ -111,15 +111,39 @@ spec fn Ledger.differs_only_at(self, number: StationNumber, earlier: Ledger) -> 
   }
 }
 
-// Adds an idle station that owes nothing.
+// Adds an idle station that owes nothing, or lets one that has left join again. That one keeps its
+// airtime, and its debt too, since it could otherwise take all of the air by leaving after each
+// frame.
 pub fn Ledger.add_station(edit self, number: StationNumber, quantum_us: u64) fails Refusal {
-  claim if (old @stations).has(number) { fails Refusal.duplicate_station } else { succeeds }
+  claim if (old @stations).get(number) is some(before) {
+    if before.has_left {
+      succeeds
+        and @stations.get(number) == Station {
+          quantum_us,
+          is_active: false,
+          has_left: false,
+          weight: 100,
+          deficit_us: before.deficit_us,
+          airtime_us: before.airtime_us,
+          airtime_before_weight_us: before.airtime_before_weight_us,
+        }
+    } else {
+      fails Refusal.duplicate_station
+    }
+  } else {
+    succeeds and @stations.get(number) == Station { quantum_us }
+  }
+
   claim if fails { identical(self, old self) }
-  claim if succeeds { @stations.get(number) == Station { quantum_us } }
   claim @differs_only_at(number, old self) and @allowance_us == old @allowance_us
 
-  if @stations.has(number) { fail :duplicate_station }
-  @stations[number] = Station { quantum_us }
+  if edit @stations.get(number) is some(station) {
+    if not station.has_left { fail :duplicate_station }
+    station.has_left = false
+    station.quantum_us = quantum_us
+  } else {
+    @stations[number] = Station { quantum_us }
+  }
 }
 
 // Charges a station for a transmission, and returns the charge. Its airtime grows by the whole
