@@ -4,14 +4,16 @@ import airtime { StationNumber, Transmission }
 
 pub type Event =
   | add(StationNumber, quantum_us: u64)
+  | leave(StationNumber)
   | set_active(StationNumber, Bool)
   | set_weight(StationNumber, weight: u64)
   | transmit(StationNumber, Transmission)
   | ask_next
 
 pub table BadLine | message: Str {
-  unknown_event   | "expected station, active, idle, weight, tx or next"
+  unknown_event   | "expected station, leave, active, idle, weight, tx or next"
   bad_station     | "expected station NUMBER QUANTUM_US"
+  bad_leave       | "expected leave NUMBER"
   bad_active      | "expected active NUMBER"
   bad_idle        | "expected idle NUMBER"
   bad_weight      | "expected weight NUMBER WEIGHT"
@@ -34,6 +36,10 @@ pub fn parse(line: [u8]) -> Event? {
     "station" => {
       [station, quantum_us] = numbers else fail BadLine.bad_station
       :add(number(station), number(quantum_us))
+    }
+    "leave" => {
+      [station] = numbers else fail BadLine.bad_leave
+      :leave(number(station))
     }
     "active" => {
       [station] = numbers else fail BadLine.bad_active

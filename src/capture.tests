@@ -1,5 +1,6 @@
 test "each kind of line" (station: u64, quantum_us: u64, weight: u64, sent: Transmission) {
   expect parse("station {station} {quantum_us}") == :add(station, quantum_us)
+  expect parse("leave {station}") == :leave(station)
   expect parse("active {station}") == :set_active(station, true)
   expect parse("idle {station}") == :set_active(station, false)
   expect parse("weight {station} {weight}") == :set_weight(station, weight)
@@ -17,6 +18,7 @@ test "comments and extra spaces are skipped" {
 test "a line with the wrong words is refused" {
   expect parse(each("send 1", "NEXT", "1 2 3")) fails :unknown_event
   expect parse(each("station 1", "station 1 2 3")) fails :bad_station
+  expect parse(each("leave", "leave 1 2")) fails :bad_leave
   expect parse(each("active", "active 1 2")) fails :bad_active
   expect parse(each("idle", "idle 1 2")) fails :bad_idle
   expect parse(each("weight 1", "weight 1 2 3")) fails :bad_weight

@@ -16,13 +16,15 @@ import ./replay { Replay }
 // order in which stations were served. Each line of the log is one of:
 //
 //   station NUMBER QUANTUM_US
+//   leave NUMBER
 //   active NUMBER
 //   idle NUMBER
 //   weight NUMBER WEIGHT
 //   tx NUMBER BITS_PER_SECOND FRAME_BYTES RETRIES PREAMBLE_US
 //   next
 //
-// A weight is from 1 to 1,000, and starts at 100. A # starts a comment.
+// A station that has left joins again by another station line. A weight is from 1 to 1,000, and
+// starts at 100. A # starts a comment.
 data Options {
   log: cli.FileOrDash?,  // the log to replay, or else standard input
 }

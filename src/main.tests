@@ -77,6 +77,7 @@ test "each refusal stops the replay, and is named" with scenarios {
     ("tx 1 1 0 0 {Int.max_value()}", airtime.Refusal.deficit_overflow),
     ("next", airtime.Refusal.refill_overflow),
     ("idle 2", airtime.Refusal.unknown_station),
+    ("leave 2", airtime.Refusal.unknown_station),
     ("weight 2 0", airtime.Refusal.unknown_station),
     ("weight 1 0", airtime.Refusal.bad_weight),
     ("station 1 5", airtime.Refusal.duplicate_station),
@@ -320,12 +321,104 @@ test "a weight is from 1 to 1,000" with scenarios {
   })
 }
 
+const both_active = "station 1 100\nstation 2 100\nactive 1\nactive 2\n"
+
+test "a station that has left keeps its row, and has no deficit" with scenarios {
+  report = """
+    station  airtime_us   share  deficit_us
+          1         300  75.00%         200
+          2         100  25.00%           -
+
+    served: 1 2 1
+    """
+  turns = "next\n{frames(1, [300])}next\n{frames(2, [100])}"
+  expect_report("{both_active}{turns}leave 2\nnext\n", report)
+}
+
+test "a station that has left has no weight or target" with scenarios {
+  opening = "{three_stations}weight 1 300\nweight 3 25\nactive 1\nactive 2\nactive 3\n"
+  turns = "next\n{frames(1, [600])}next\n{frames(2, [200])}next\n{frames(3, [200])}"
+  report = """
+    station  airtime_us   share  deficit_us  weight  target
+          1         600  60.00%         200     300  75.00%
+          2         200  20.00%         200     100  25.00%
+          3         200  20.00%           -       -       -
+
+    served: 1 2 3
+    """
+  expect_report("{opening}{turns}leave 3\n", report)
+}
+
+test "a station joins again with a new quantum, and its row covers both visits" with scenarios {
+  opening = "station 1 100\nstation 2 100\nweight 1 200\nactive 1\nactive 2\n"
+  first = "next\n{frames(1, [200])}next\n{frames(2, [500])}next\n"
+  second = "next\nactive 1\nnext\n{frames(2, [100])}next\n{frames(1, [200])}"
+  report = """
+    station  airtime_us   share  deficit_us  weight  target
+          1         400  40.00%         100     100  50.00%
+          2         600  60.00%        -100     100  50.00%
+
+    served: 1 2 1 2 2 1
+    """
+  expect_report("{opening}{first}leave 1\nstation 1 50\n{second}", report)
+}
+
+test "an idle station leaves without moving another's deficit" with scenarios {
+  report = """
+    station  airtime_us    share  deficit_us
+          1           0    0.00%           -
+          2          30  100.00%         -70
+
+    served: 2
+    """
+  expect_report("station 1 100\nstation 2 100\nactive 2\nnext\n{frames(2, [30])}leave 1\n", report)
+}
+
+test "a station that joins again still owes its last frame" with scenarios {
+  report = """
+    station  airtime_us    share  deficit_us
+          1         900  100.00%         800
+          2           0    0.00%        -100
+
+    served: 1 2
+    """
+  rejoin = "leave 1\nstation 1 100\nactive 1\n"
+  expect_report("{both_active}next\n{frames(1, [900])}{rejoin}next\n", report)
+}
+
+test "a line that names a station that has left stops the replay" with scenarios {
+  line = each("tx 1 8000000 10 0 0", "leave 1", "active 1", "idle 1", "weight 1 100")
+  message = "unknown_station: the station hasn't been added, or has left"
+  with_tool(() => {
+    expect run_command("", input: "station 1 100\nactive 1\nleave 1\nnext\n{line}\n")
+      == stopped_with("line 5: {message}")
+    expect run_command("", input: "station 1 100\nleave 1\n{line}\n")
+      == stopped_with("line 3: {message}")
+  })
+}
+
+test "a station that has joined again can't be added once more" with scenarios {
+  with_tool(() => {
+    expect run_command("", input: "station 1 100\nleave 1\nstation 1 100\nstation 1 100\n")
+      == stopped_with("line 4: {airtime.Refusal.duplicate_station}")
+  })
+}
+
+test "leaving is refused if going idle would be" with scenarios {
+  opening = "station 1 {Int.max_value()}\nstation 2 0\nactive 1\nactive 2\n"
+  with_tool(() => {
+    expect run_command("", input: "{opening}{frames(2, [1])}next\nleave 1\n")
+      == stopped_with("line 7: {airtime.Refusal.deficit_overflow}")
+  })
+}
+
 test "a missing log, and help" with scenarios {
   with_tool(() => {
     expect run_command("x")
       == CommandResult { exit_code: 2, stderr: "airtime: \"x\": no such file or folder\n" }
     help = run_command("--help").stdout
     expect help.contains("station NUMBER QUANTUM_US") and help.contains("weight NUMBER WEIGHT")
+    expect help.contains("leave NUMBER")
   })
 }
 
@@ -367,6 +460,7 @@ fn Weighting.value(self) -> u64 {
 
 type Line =
   | station(Who, Amount)
+  | leave(Who)
   | active(Who)
   | idle(Who)
   | weight(Who, Weighting)
@@ -379,6 +473,7 @@ type Line =
 fn Line.written(self) -> Text {
   match self {
     :station(who, quantum) => "station {who.number} {quantum.value()}"
+    :leave(who) => "leave {who.number}"
     :active(who) => "active {who.number}"
     :idle(who) => "\tidle  {who.number} # asleep"
     :weight(who, weight) => "weight {who.number} {weight.value()}"
@@ -413,6 +508,36 @@ test "the whole output agrees with a plain model" (quanta: (Amount, Amount), lin
     }
 
     expect_right_result(log)
+  })
+}
+
+data Visit { who: Who, weight: airtime.Weight, frames_us: List<u16>, is_active: Bool, stays: Bool }
+
+// Lines that are drawn one by one seldom give a station a second visit.
+test "the airtimes add up to all that was charged, whoever has left" (visits: List<Visit>)
+    with scenarios {
+  var log = "", present = Set<u64>()
+  for visit in visits {
+    number = visit.who.number
+    if not present.has(number) { log.add("station {number} 300\n") }
+    if visit.is_active { log.add("active {number}\nweight {number} {visit.weight}\n") }
+    for us in visit.frames_us { log.add("next\n{frames(number, [us])}") }
+    if visit.stays {
+      present.add(number)
+    } else {
+      log.add("leave {number}\n")
+      present.swap_remove(number)
+    }
+  }
+
+  with_tool(() => {
+    outcome = run_command("", input: log)
+    airtimes = outcome.stdout.cut_text("\n\n").0.lines()[1..].map(row => {
+      row.words().get(1)?.to_int() else panic("a row has no airtime")
+    })
+
+    expect airtimes.sum() == visits.sum(it => it.frames_us.sum(us => Int(us)))
+    expect outcome == expected_result(log)
   })
 }
 

@@ -14,6 +14,7 @@ data Account {
   number: i128,
   quantum: i128,
   is_active: Bool = false,
+  is_away: Bool = false,
   debt: i128 = 0,
   airtime: i128 = 0,
   weight: i128 = 100,
@@ -57,9 +58,12 @@ pub fn Model.after(self, line: [u8]) -> Model {
   match words[0][..] {
     "station" => {
       fields = numbers(words, 2, :bad_station)
-      if next.accounts.any(it => it.number == fields[0]) { fail Refusal.duplicate_station }
-      next.accounts.push(Account { number: fields[0], quantum: fields[1] })
-      next.accounts.sort_by(it => it.number)
+      next.join(fields[0], fields[1])
+    }
+    "leave" => {
+      number = numbers(words, 1, :bad_leave)[0]
+      next.mark(number, false)
+      next.accounts[next.position(number)].is_away = true
     }
     "active" => next.mark(numbers(words, 1, :bad_active)[0], true)
     "idle" => next.mark(numbers(words, 1, :bad_idle)[0], false)
@@ -136,11 +140,26 @@ fn Account.pay(edit self, us: i128) -> i128 {
 }
 
 fn Model.position(self, number: i128) -> Int {
-  @accounts.find_where(it => it.number == number) else fail Refusal.unknown_station
+  @accounts.find_where(it => it.number == number and not it.is_away)
+    else fail Refusal.unknown_station
 }
 
 fn Model.deficit(self, account: Account) -> i128 {
   account.debt + if account.is_active { @front } else { 0 }
+}
+
+// Only the airtime and the debt are carried over from an earlier visit.
+fn Model.join(edit self, number: i128, quantum: i128) {
+  var account = Account { number, quantum }
+  if @accounts.find_where(it => it.number == number) is some(at) {
+    earlier = @accounts.remove(at)
+    if not earlier.is_away { fail Refusal.duplicate_station }
+    account.airtime = earlier.airtime
+    account.debt = earlier.debt
+  }
+
+  @accounts.push(account)
+  @accounts.sort_by(it => it.number)
 }
 
 fn Model.mark(edit self, number: i128, is_active: Bool) {
@@ -192,8 +211,8 @@ fn Model.report(self) -> Text {
       "{it.number}",
       "{it.airtime}",
       share(it.airtime, total),
-      "{@deficit(it)}",
-      "{it.weight}",
+      if it.is_away { "-" } else { "{@deficit(it)}" },
+      if it.is_away { "-" } else { "{it.weight}" },
       if it.is_active { share(it.weight, weights) } else { "-" },
     ])
   }

@@ -17,6 +17,7 @@ pub fn Replay.new() -> Replay { Replay {} }
 pub fn Replay.apply(edit self, event: Event) {
   match event {
     :add(number, quantum_us) => @ledger.add_station(number, quantum_us)
+    :leave(number) => @ledger.leave(number)
     :set_active(number, is_active) => @ledger.set_active(number, is_active)
     :set_weight(number, weight) => {
       @ledger.set_weight(number, weight)
@@ -37,10 +38,12 @@ fn Replay.table_of_shares(self) -> Text {
   for number in @ledger.stations.keys().sorted() {
     station = @ledger.stations[number]
     share = percentage(station.airtime_us, @ledger.total_airtime_us)
-    var row: List<Text> = ["{number}", "{station.airtime_us}", share, "{station.deficit_us}"]
+    deficit = if station.has_left { "-" } else { "{station.deficit_us}" }
+    var row: List<Text> = ["{number}", "{station.airtime_us}", share, deficit]
     if @has_weights {
+      weight = if station.has_left { "-" } else { "{station.weight}" }
       target = if station.is_active { percentage(station.weight, active_weight) } else { "-" }
-      row.append(["{station.weight}", target])
+      row.append([weight, target])
     }
 
     rows.push(row)
