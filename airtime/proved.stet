@@ -5,6 +5,7 @@ import ./airtime { Ledger, Station, StationNumber, Transmission, Weight }
 
 pub type Step =
   | add(StationNumber, quantum_us: u64)
+  | leave(StationNumber)
   | set_active(StationNumber, Bool)
   | set_weight(StationNumber, u64)
   | ask
@@ -29,6 +30,7 @@ pub fn AccessPoint.take_step(edit self, step: Step) -> i128 {
   {
     match step {
       :add(number, quantum_us) => @ledger.add_station(number, quantum_us)
+      :leave(number) => @ledger.leave(number)
       :set_active(number, is_active) => @ledger.set_active(number, is_active)
       :set_weight(number, weight) => @ledger.set_weight(number, weight)
       :ask => @turn = @ledger.choose_next()
@@ -70,8 +72,12 @@ spec fn is_active(ledger: Ledger, number: StationNumber) -> Bool {
   ledger.stations.get(number) is some(station) and station.is_active
 }
 
+spec fn Step.keeps_active(self, number: StationNumber) -> Bool {
+  self != :set_active(number, false) and self != :leave(number)
+}
+
 spec fn stays_active(ledger: Ledger, steps: [Step], number: StationNumber) -> Bool {
-  is_active(ledger, number) and every step in steps { step != :set_active(number, false) }
+  is_active(ledger, number) and every step in steps { step.keeps_active(number) }
 }
 
 spec fn airtime(ledger: Ledger, number: StationNumber) -> Int {
@@ -83,9 +89,11 @@ spec fn gain(before: Ledger, after: Ledger, number: StationNumber) -> Int {
   airtime(after, number) - airtime(before, number)
 }
 
-// Setting the same weight again isn't a change, and nor is a call that's refused.
+// Setting the same weight again isn't a change, and nor is a call that's refused. Leaving sets the
+// weight to 100.
 spec fn Step.keeps_weight(self, number: StationNumber, weight: Weight) -> Bool {
   not (self is :set_weight(whose, new) and whose == number and new != weight and 1 <= new <= 1000)
+    and (self != :leave(number) or weight == 100)
 }
 
 spec fn keeps_weight(ledger: Ledger, steps: [Step], number: StationNumber) -> Bool {
@@ -211,6 +219,8 @@ spec fn Step.has_quantum(self, quantum_us: u64) -> Bool {
   if self is :add(_, quantum) { quantum == quantum_us } else { true }
 }
 
+spec fn Step.is_coming_or_going(self) -> Bool { self is :add(_, _) | :leave(_) | :set_active(_, _) }
+
 // How far a station is behind the front of the line, or would be if it came back owing it all.
 spec fn debt(ledger: Ledger, number: StationNumber) -> Int {
   station = ledger.stations.get(number) else return 0
@@ -241,13 +251,13 @@ fn AccessPoint.take_fair_step(edit self, step: Step, quantum_us: u64, longest_us
 
   claim result >= longest_us
   claim @is_in_order(quantum_us, result) by { cases step }
-  claim if step is :set_active(_, _) {
+  claim if step.is_coming_or_going() {
     every number: StationNumber { debt(@ledger, number) == debt(old @ledger, number) }
   }
 
   claim every stayer: StationNumber {
     if is_active(old @ledger, stayer)
-        and step != :set_active(stayer, false)
+        and step.keeps_active(stayer)
         and step.keeps_weight(stayer, weight_of(old @ledger, stayer)) {
       is_active(@ledger, stayer) and every other: StationNumber {
         if step.keeps_weight(other, weight_of(old @ledger, other)) {
@@ -261,15 +271,11 @@ fn AccessPoint.take_fair_step(edit self, step: Step, quantum_us: u64, longest_us
 }
 
 // The allowance forgives nothing that was charged in turn. Give a new ledger any history with equal
-// quanta, and any weights. If a station then goes idle or becomes active, every station owes just
-// what it did.
-pub fn nothing_in_turn_is_forgiven(
-  history: [Step],
-  number: StationNumber,
-  is_now_active: Bool,
-  quantum_us: u64,
-) -> Stretch {
+// quanta, and any weights. If a station then goes idle, becomes active, leaves or joins, every
+// station owes just what it did.
+pub fn nothing_in_turn_is_forgiven(history: [Step], change: Step, quantum_us: u64) -> Stretch {
   proved require every step in history { step.has_quantum(quantum_us) }
+  proved require change.is_coming_or_going() and change.has_quantum(quantum_us)
 
   claim every other: StationNumber { debt(result.after, other) == debt(result.before, other) }
 
@@ -281,15 +287,15 @@ pub fn nothing_in_turn_is_forgiven(
   }
 
   before = copy point.ledger
-  _ = point.take_fair_step(:set_active(number, is_now_active), quantum_us, longest_us)
+  _ = point.take_fair_step(change, quantum_us, longest_us)
   Stretch { before, after: point.ledger }
 }
 
-// Nobody wins air by going idle and coming back. Give a new ledger any history, and then any more
-// steps, with equal quanta throughout. If `stayer` is active for all of those steps, and neither it
-// nor `other` changes weight in them, then `other` gains at most two weighted transmissions on it,
-// plus 2 µs, however often any station comes and goes. The history's transmissions count too, since
-// the stayer may still owe one.
+// Nobody wins air by going idle or leaving, and coming back. Give a new ledger any history, and
+// then any more steps, with equal quanta throughout. If `stayer` is active for all of those steps,
+// and neither it nor `other` changes weight in them, then `other` gains at most two weighted
+// transmissions on it, plus 2 µs, however often any station comes and goes. The history's
+// transmissions count too, since the stayer may still owe one.
 pub fn coming_back_wins_no_weighted_air(
   history: [Step],
   steps: [Step],
@@ -338,7 +344,7 @@ spec fn Step.is_within(self, quantum_us: u64, longest_us: u64) -> Bool {
     :add(_, quantum) => quantum == quantum_us
     :send(frame) => frame.exact_charge() <= longest_us
     :set_weight(_, weight) => weight == 100
-    :set_active(_, _) | :ask => true
+    :leave(_) | :set_active(_, _) | :ask => true
   }
 }
 

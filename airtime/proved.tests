@@ -76,7 +76,7 @@ const two_stations: List<Step> = [:add(1, 300), :add(2, 300), :set_active(2, tru
 test "a transmission in turn is owed in full, however long it is" {
   frame_us: u64 = each(900, 20_001, 5_000_000)
   history = two_stations + turns([frame_us]) + [Step.set_active(2, false)]
-  after = nothing_in_turn_is_forgiven(history, 2, true, 300).after
+  after = nothing_in_turn_is_forgiven(history, :set_active(2, true), 300).after
   expect after.stations[2].is_active and after.stations[2].deficit_us == Int(frame_us)
 }
 
@@ -84,8 +84,16 @@ test "a weighted transmission in turn is owed in full, even after the weight cha
   (weight, owed_us) = each((1, 1_200_000), (25, 48_000), (1000, 1200))
   sent = [Step.set_weight(2, u64(weight))] + turns([12_000])
   history = two_stations + sent + [Step.set_weight(2, 100), :set_active(2, false)]
-  after = nothing_in_turn_is_forgiven(history, 2, true, 300).after
+  after = nothing_in_turn_is_forgiven(history, :set_active(2, true), 300).after
   expect after.stations[2].is_active and after.stations[2].deficit_us == owed_us
+}
+
+test "a transmission in turn is still owed after its station leaves and joins again" {
+  away = two_stations + [Step.set_weight(2, 25)] + turns([12_000]) + [Step.leave(2)]
+  steps = away + [Step.add(2, 300), :set_active(2, true)]
+  last = steps.size - each(1, 2, 3)
+  expect nothing_in_turn_is_forgiven(steps[..last], steps[last], 300).after.stations[2].deficit_us
+    == 48_000
 }
 
 test "a station that comes back gains one transmission if it starts level, and two at most" {
@@ -109,6 +117,20 @@ test "no trick with going idle wins a station more than its half" {
     [come_back, :ask, leave, send],
     [come_back, :ask, send, leave],
     [come_back, :ask, send, leave, :ask, send],
+  )
+  steps = List.filled(1000, round).flat_map(it => it)
+  stations = coming_back_wins_no_air(two_stations, steps, 2, 300, 12_000).after.stations
+  expect 0 < stations[1].airtime_us <= stations[2].airtime_us
+}
+
+test "no trick with leaving wins a station more than its half" {
+  (leave, join, wake) = (Step.leave(1), Step.add(1, 300), Step.set_active(1, true))
+  send = Step.send(lasting(each(100, 12_000)))
+  round: List<Step> = each(
+    [leave, join, wake, :ask, send],
+    [wake, :ask, leave, join, send],
+    [join, wake, :ask, send, leave],
+    [join, wake, :ask, send, leave, :ask, send],
   )
   steps = List.filled(1000, round).flat_map(it => it)
   stations = coming_back_wins_no_air(two_stations, steps, 2, 300, 12_000).after.stations
