@@ -52,6 +52,14 @@ awk 'BEGIN {
 expect_exit 0 "$PROGRAM" restless.log
 cmp expected out
 
+# The same again, but each leaves and joins after every frame, which wins it nothing. At the end, the
+# odd ones leave for good.
+awk '$1 == "idle" { print "leave", $2 "\nstation", $2, 300; next } { print }
+  END { for (n = 1; n <= 2007; n += 2) print "leave", n }' restless.log > roaming.log
+awk '$1 % 2 == 1 && NF == 4 { sub(/243$/, "  -") } { print }' expected > expected_roaming
+expect_exit 0 "$PROGRAM" roaming.log
+cmp expected_roaming out
+
 # The same stations with weights of 300, 100 and 25 in rotation. A frame of 243 µs raises their
 # deficits by 81, 243 and 972, so each of ten rounds gives them 12, 4 and 1 frames.
 awk 'BEGIN {
