@@ -48,7 +48,8 @@ short can't be noticed: a preamble of `20` that's cut to `2` is read as 2.
 
 | Line | Meaning |
 |-|-|
-| `station NUMBER QUANTUM_US` | Adds a station, which starts idle |
+| `station NUMBER QUANTUM_US` | Adds a station, or lets one that has left join again. It starts idle |
+| `leave NUMBER` | It has left the network |
 | `active NUMBER`, `idle NUMBER` | It now has something to send, or nothing |
 | `weight NUMBER WEIGHT` | Sets its weight, from 1 to 1,000 |
 | `tx NUMBER BITS_PER_SECOND FRAME_BYTES RETRIES PREAMBLE_US` | Charges it for a transmission |
@@ -87,6 +88,19 @@ A weight can be set at any time, and that moves no deficit. Rounding doesn't pil
 rises since its weight last changed add up to its charges since then × 100 / its weight, rounded up.
 So at weight 300, four charges of 1 µs raise the deficit by 1, 0, 0 and 1.
 
+## Leaving and joining again
+
+An active station that leaves first goes idle, just as with `idle`, and can be refused in the same
+way. When an idle one leaves, no deficit moves. From then on, `leave`, `active`, `idle`, `weight` and
+`tx` are refused for it with `unknown_station`.
+
+A `station` line lets it join again: idle, with that line's quantum and a weight of 100. **It still
+owes the deficit that it left with,** up to the allowance once it becomes active, as any idle station
+does. Otherwise it could take all of the air by reconnecting after each frame.
+
+The report has one row for each number, whose `airtime_us` and `share` cover all of its visits. If
+it's away at the end of the log, its `deficit_us`, `weight` and `target` are `-`.
+
 ## The library
 
 The package is the folder airtime/. To use it in another project, copy it there, and add the line
@@ -108,6 +122,8 @@ fn main() {
 ```
 
 `ledger.set_weight(1, 300)` sets a weight, and `ledger.stations[1].weight` reads it.
+`ledger.leave(1)` says that a station has left, and `add_station` lets it join again. Meanwhile it
+stays in `ledger.stations` with `has_left` set, so its `airtime_us` can still be read.
 `ledger.stations`, `ledger.total_airtime_us` and `ledger.allowance_us` can be read at any time. A
 call that's refused fails with an `airtime.Refusal`:
 
@@ -117,18 +133,21 @@ call that's refused fails with an `airtime.Refusal`:
 | `airtime_overflow` | The total airtime would be more than 2^64 - 1 |
 | `deficit_overflow` | A deficit would be above 2^63 - 1 after a rise, or after the whole of a move |
 | `refill_overflow` | A top-up would take a deficit below -2^63 |
-| `bad_weight` | The station has been added, but the weight isn't from 1 to 1,000 |
-| `zero_rate`, `unknown_station`, `duplicate_station` | As named |
+| `bad_weight` | The station is there, but the weight isn't from 1 to 1,000 |
+| `unknown_station` | The station was never added, or has left |
+| `duplicate_station` | The station has been added, and hasn't left |
+| `zero_rate` | The rate is zero |
 
-`choose_next` and `set_active` visit every station, even an idle one, which takes about 10 µs with
-2,007 of them. A station can't be removed.
+`choose_next` and `set_active` visit every station, even one that's idle or has left, which takes
+about 10 µs with 2,007 of them.
 
 ## What's proved
 
 Of the library, for all inputs:
 
 - A charge is exactly the formula above, so it's never less than the time that the bytes took,
-  counting every retry. It goes to that station alone, and the stations' airtimes add up to the total.
+  counting every retry. It goes to that station alone, and the stations' airtimes add up to the total,
+  whoever has left.
 - A deficit rises exactly as "Weights" says: never by less than zero, and always within 1 µs of the
   charge × 100 / the weight. Only a change of weight restarts the rounding. Setting a weight moves
   no deficit, and setting the same one changes nothing.
@@ -138,14 +157,16 @@ Of the library, for all inputs:
   lowest deficit, with a tie going to the lowest number, and names nobody only if all are idle.
 - An idle station is never topped up, never holds credit, and comes back with none. No call takes
   any debt off a station that stays idle, or any airtime off any station.
+- A station that has left is never topped up, charged or named until it joins again. Leaving and
+  joining do to the ledger just what's said above, and change no station's airtime.
 - The allowance, and what happens when a station goes idle or becomes active, are exactly as above.
 - Whatever was charged before, in turn or not, a station that becomes active starts within the
   allowance of the lowest deficit among the other active stations, ahead or behind.
 
 Of runs of any length, in which only the chosen station sends, at most once for each request.
-Stations may be added, go idle and come back at any point, and any call may be refused. *Weighted*
-airtime is airtime × 100 / weight. "A weighted transmission" is the longest one in the run, with its
-retries, at the weight that it was charged at, and rounded up.
+Stations may be added, go idle, leave and come back at any point, and any call may be refused.
+*Weighted* airtime is airtime × 100 / weight. "A weighted transmission" is the longest one in the
+run, with its retries, at the weight that it was charged at, and rounded up.
 
 - **Air follows the weights.** From any moment when two stations have equal quanta and equal
   deficits, and for as long as both stay active and keep their weights, the weighted airtimes that
@@ -153,9 +174,9 @@ retries, at the weight that it was charged at, and rounded up.
   weights and transmissions don't matter.
 - **Coming back wins nothing.** If all quanta are equal, then while a station stays active, no other
   gains more weighted airtime on it than two weighted transmissions, plus 2 µs, however often that
-  one goes idle and comes back. Neither of the two may change its weight meanwhile.
+  one goes idle or leaves, and comes back. Neither of the two may change its weight meanwhile.
 - **Nothing is forgiven.** If all quanta are equal, the allowance takes no debt off any station,
-  whatever the weights are and however they change.
+  whatever the weights are and however they change. Nor does leaving or joining again.
 
 Of such runs in which every weight is always 100. "A transmission" is the longest one in the run,
 with its retries.
@@ -170,6 +191,8 @@ of the 2 µs. Here is where they stop:
 
 - They say nothing of a run in which a station is charged out of turn, as it may be in a log. There
   it's proved how far from the others a station starts. How many turns that comes to is only tested.
+- Leaving is a change of weight, unless the weight was 100. For a station that leaves with another
+  weight, it's proved that it keeps its debt. The share that it then gets is only tested.
 - Those that ask for all quanta to be equal are false otherwise (see NOTES.md).
 - For those, the run is the ledger's whole life. A charge out of turn or an unequal quantum still
   counts against them, and a very long transmission, or one at a very low weight, still widens their
@@ -183,7 +206,8 @@ percent, with a half going up, and is never over 100%, and that its own indexes 
 ## What's only tested
 
 The rest of the command: reading the log, feeding the ledger, which weights a target is a share of,
-and which numbers are printed and how. Its whole output and exit code are compared with a separate
-model's (src/model.tests), on drawn logs and on damaged copies of the demo. The demo is also tried
-with drawn mixes of line endings. test/run.sh runs the built command with 2,007 stations, with and
-without weights, and with 250,000 frames out of turn.
+and which numbers are printed and how, including that every station that has left gets its row. Its
+whole output and exit code are compared with a separate model's (src/model.tests), on drawn logs and
+on damaged copies of the demo. The demo is also tried with drawn mixes of line endings. test/run.sh
+runs the built command with 2,007 stations, with and without weights, with each leaving after every
+frame, and with 250,000 frames out of turn.
