@@ -163,10 +163,13 @@ Of the library, for all inputs:
 - Whatever was charged before, in turn or not, a station that becomes active starts within the
   allowance of the lowest deficit among the other active stations, ahead or behind.
 
-Of runs of any length, in which only the chosen station sends, at most once for each request.
-Stations may be added, go idle, leave and come back at any point, and any call may be refused.
-*Weighted* airtime is airtime × 100 / weight. "A weighted transmission" is the longest one in the
-run, with its retries, at the weight that it was charged at, and rounded up.
+The laws of fairness below are proved for runs of any length in which every charge is *in turn*: only
+the chosen station sends, at most once, and is charged before the next request. Stations may be added,
+go idle, leave and come back at any point, and any call may be refused.
+
+*Weighted* airtime is airtime × 100 / weight. The bounds are counted in *weighted transmissions*. One
+of those is the largest weighted airtime of any single charge in the run, rounded up. Each charge
+includes its retries, and counts at the weight that its station had at the time.
 
 - **Air follows the weights.** From any moment when two stations have equal quanta and equal
   deficits, and for as long as both stay active and keep their weights, the weighted airtimes that
@@ -174,29 +177,31 @@ run, with its retries, at the weight that it was charged at, and rounded up.
   weights and transmissions don't matter.
 - **Coming back wins nothing.** If all quanta are equal, then while a station stays active, no other
   gains more weighted airtime on it than two weighted transmissions, plus 2 µs, however often that
-  one goes idle or leaves, and comes back. Neither of the two may change its weight meanwhile.
+  one goes idle and comes back. Neither of the two may change its weight meanwhile. If its weight is
+  100, the other may also leave and join again.
 - **Nothing is forgiven.** If all quanta are equal, the allowance takes no debt off any station,
   whatever the weights are and however they change. Nor does leaving or joining again.
+- **Nobody is shut out.** If all quanta are equal and every weight is always 100, then while an active
+  station waits, each other station gets at most two transmissions' worth of air. That goes for one
+  that has just come back, and for those that it comes back to.
 
-Of such runs in which every weight is always 100. "A transmission" is the longest one in the run,
-with its retries.
-
-- The first two laws hold without the 2 µs: the bounds are one transmission, and two.
-- **Nobody is shut out.** If all quanta are equal, an active station waits for at most two
-  transmissions' worth of air for each other station. That goes for one that has just come back,
-  and for those that it comes back to.
+If every weight is always 100, the first two laws hold without the 2 µs.
 
 These laws are in airtime/proved.stet, and tests reach each of their bounds, apart from some or all
 of the 2 µs. Here is where they stop:
 
-- They say nothing of a run in which a station is charged out of turn, as it may be in a log. There
-  it's proved how far from the others a station starts. How many turns that comes to is only tested.
-- Leaving is a change of weight, unless the weight was 100. For a station that leaves with another
-  weight, it's proved that it keeps its debt. The share that it then gets is only tested.
-- Those that ask for all quanta to be equal are false otherwise (see NOTES.md).
-- For those, the run is the ledger's whole life. A charge out of turn or an unequal quantum still
-  counts against them, and a very long transmission, or one at a very low weight, still widens their
-  bounds, however long ago it was.
+- They say nothing of a run with a charge out of turn, which a log may have. A station can then win
+  air by going idle and coming back. It's still proved to start within the allowance of the others,
+  but the allowance never shrinks, and how many turns it comes to is only tested.
+- A station is its number. A device that comes back under a new number owes nothing, and if it does
+  so after every frame, it can shut the others out.
+- Leaving resets a weight to 100, so a guest wins air by reconnecting unless its low weight is set
+  again. It's proved to keep its debt. That it gets just its share once the weight is set again is
+  only tested.
+- The last three laws are false if the quanta aren't equal (see NOTES.md).
+- For those three, the run is the ledger's whole life. One charge out of turn or one unequal quantum
+  puts it outside them, however long ago that was. One very long transmission, or one at a very low
+  weight, widens their bounds for good.
 - A wait is bounded in airtime, not in requests, since a station that's charged nothing keeps its
   place.
 
