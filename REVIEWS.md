@@ -46,3 +46,48 @@ could hurt a user. Unless it says otherwise, there are two stations, quanta of 3
    `tx 1 54000000 1500 0 20`, cut by one character, is charged 225 µs in place of 243.
 10. **A huge quantum can jam the ledger.** With quanta of 2^62 and 0, after two requests, `next`,
     `idle` and `leave` are all refused, so the station at fault can't be removed.
+
+## 2027-01-07, at 09554e2: no bug found
+
+This second review looked where the one above didn't.
+
+### Tried
+- The released program (`stet release`) beside the built one. They gave the same reports on all the
+  runs in the next two points, and the released one passes all 24 given cases.
+- 300,000 charges built from a known answer, within a byte of a whole microsecond, at drawn weights
+  and at rates of up to 64 bits. Every airtime and every rise was exact.
+- Access points that ask up to 64 times before they charge, or send up to 64 frames in a turn, and
+  1,500 drawn runs that mix late charges and bursts with changes of weight in the middle of a turn.
+  Every answer, airtime and deficit agreed with a separate model.
+- A log that changes while it's read. Replacing or deleting it leaves the report as it was, and a
+  line that's appended meanwhile is left out. Truncating or rewriting it gives exit code 2 and no report.
+- Eight signals, each while the command waits, reads and writes, a connection that's reset, and a
+  limit on the output's size. None gave a partial report with exit code 0.
+- A log that arrives a byte at a time with a byte-order mark and CR LF, non-blocking input and
+  output, a reader that stalls for 75 s, a terminal, odd file names, and numbers past 2^64 and 2^128.
+- The library as a caller who misuses it: six ways to change or forge a ledger from outside don't
+  compile, nor does decoding one from JSON, and a copy is independent. A project that copies only
+  airtime/, without proofs/, tests, proves and releases.
+
+### More gaps for the owner to decide
+These follow the written rules. They extend gaps 1 and 3 to cases that an operator is likelier to
+meet. Unless it says otherwise, there are two stations, quanta of 300 and 1,500-byte frames at
+54 Mbit/s.
+
+11. **Several frames in one turn can defeat fairness, even if the access point always asks first.**
+    Wi-Fi sends frames in batches, and every `tx` after a turn's first is out of turn. Send 32 frames
+    in each turn, with station 1 at 6 Mbit/s. It gets 50% of the air, but 76% if it goes idle and comes
+    back after each of its turns. A guest at weight 25 that does the same at 54 Mbit/s gets 28% where
+    its target is 20%, or 44% with 64 frames. With each batch as one `tx`, the guest gets 20%, but
+    README.md doesn't advise that. Charging late has the same effect if the queue is deep: with one
+    frame in a turn, the slow station gets 50% with 8 requests outstanding, and 80% with 64.
+12. **A station loses the air that it's owed by going idle for a moment.** Run gap 1, but leave
+    station 1 active throughout, and put `idle 2` and `active 2` after each burst. Station 1 gets 73%
+    in place of 50%. So a heavy uploader needn't do anything to shed its debt, if its only rival has
+    pauses. NOTES.md says that one that stays active "owes the others its whole gap", and names only
+    its own going idle as the way to cut that.
+13. **With weights, a much smaller difference in quanta shuts a station out.** At 867 Mbit/s a frame
+    takes 34 µs. Give station 1 a quantum of 312. Station 2 gets 3,235 of 10,000 turns if both weights
+    are 100, and none if station 1's is 300, while the report gives it a target of 25%. README.md says
+    to use equal quanta. But NOTES.md puts the threshold at what "a transmission takes", which is only
+    right at weight 100.
