@@ -86,6 +86,24 @@ const office_frame = Transmission {
   preamble_us: 20,
 }
 
+test "a slow station that pauses after each batch of frames gets just its half" {
+  var ledger = all_active([(1, 300), (2, 300)])
+  for _ in 0..1000 {
+    chosen = ledger.choose_next() else panic("both stations are active")
+    bits_per_second: u64 = if chosen == 1 { 6_000_000 } else { 54_000_000 }
+    for _ in 0..32 {
+      _ = ledger.charge(chosen, Transmission { ..office_frame, bits_per_second })
+    }
+
+    if chosen == 1 {
+      ledger.set_active(1, false)
+      ledger.set_active(1, true)
+    }
+  }
+
+  expect ledger.stations[1].airtime_us * 100 / ledger.total_airtime_us == 50
+}
+
 test "a station saves up no credit while another is sent frames without asking" {
   var ledger = all_active([(1, 300)])
   ledger.add_station(2, 300)
