@@ -179,3 +179,33 @@ test "whatever was charged before, a station that arrives is soon served" (event
     expect turns.all(it => it <= most_turns)
   }
 }
+
+type BatchSize = Int where 0 <= it <= 64
+
+data Batch {
+  frames: BatchSize,
+  frame_us: u16,
+  weight: Weight,
+  pauser: Few,
+  pauses_after: BatchSize,
+}
+
+test "a pause during or after any batch changes nobody's turn" (batches: List<Batch>) {
+  var steady = all_active([(0, 300), (1, 300), (2, 300)]), restless = copy steady
+  for batch in batches {
+    chosen = steady.choose_next() else panic("the stations are active")
+    expect restless.choose_next() == chosen
+    steady.set_weight(chosen, batch.weight)
+    restless.set_weight(chosen, batch.weight)
+    for sent in 1..=batch.frames {
+      _ = steady.charge(chosen, lasting(batch.frame_us))
+      _ = restless.charge(chosen, lasting(batch.frame_us))
+      if sent == batch.frames or sent == batch.pauses_after {
+        restless.set_active(batch.pauser, false)
+        restless.set_active(batch.pauser, true)
+      }
+    }
+  }
+
+  expect restless.choose_next() == steady.choose_next()
+}

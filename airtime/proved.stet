@@ -11,61 +11,134 @@ pub type Step =
   | ask
   | send(Transmission)
 
-// An access point that does as its ledger says: each request gives the chosen station a turn, which
-// is good for one transmission until the next request. Anything may happen in between, so a station
-// can go idle before its last frame is charged, or not use its turn at all.
-pub data AccessPoint { ledger: Ledger, turn: StationNumber? = none }
+// What an access point has sent in a turn. It keeps its own count, so that the laws' bounds don't
+// come from the ledger that they judge.
+type Batch {
+  station: StationNumber,
+  frames: Int = 0,
+  rises_us: i128 = 0,
 
-// It carries on after a refusal, so the laws cover runs that have any number of them. If the step
-// charges a transmission, this returns the charge × 100 / the sender's weight, rounded up.
-pub fn AccessPoint.take_step(edit self, step: Step) -> i128 {
-  claim result >= 0
+  // The sum of its charges × 100 / the station's weight, rounded up. If the weight changes, the
+  // parts before and after that are rounded separately.
+  weighted_us: i128 = 0,
+  earlier_parts_us: i128 = 0,  // Weighted.
+  this_part_us: i128 = 0,      // Not weighted.
+}
+
+// An access point that does as its ledger says: each request gives the chosen station a turn, which
+// is good for 64 transmissions until the next request. Anything may happen in between, so a station
+// can go idle, change weight or reconnect between two frames, or not use its turn at all.
+type AccessPoint { ledger: Ledger, turn: Batch? }
+  claim if @turn is some(turn) { turn.fits(@ledger) }
+
+fn AccessPoint.new(take ledger: Ledger, chosen: StationNumber? = none) -> AccessPoint {
+  AccessPoint { ledger, turn: new_batch(chosen) }
+}
+
+fn new_batch(chosen: StationNumber?) -> Batch? { Batch { station: try chosen } }
+
+// It carries on after a refusal, so the laws cover runs that have any number of them. This returns
+// the weighted airtime of the current turn so far.
+fn AccessPoint.take_step(edit self, step: Step) -> i128 {
+  claim result >= 0 and every number: StationNumber { 0 <= @risen(number) <= result }
+  claim if step is not :ask { @turn?.station == (old @turn)?.station }
+  claim if step is not :send(_) { @turn?.rises_us == (old @turn)?.rises_us or step is :ask }
   claim every number: StationNumber {
     if step.keeps_weight(number, weight_of(old @ledger, number)) {
       has_same_weight(old @ledger, @ledger, number)
-        and 0 <= rises(old @ledger, @ledger, number) <= result
+        and rises(old @ledger, @ledger, number)
+          == if step is :send(_) { @risen(number) - (old self).risen(number) } else { 0 }
     }
   }
 
   {
     match step {
       :add(number, quantum_us) => @ledger.add_station(number, quantum_us)
-      :leave(number) => @ledger.leave(number)
+      :leave(number) => {
+        weight = weight_of(@ledger, number)
+        @ledger.leave(number)
+        if weight != 100 { start_part(edit @turn, number) }
+      }
       :set_active(number, is_active) => @ledger.set_active(number, is_active)
-      :set_weight(number, weight) => @ledger.set_weight(number, weight)
-      :ask => @turn = @ledger.choose_next()
-      :send(frame) => if @turn.take() is some(chosen) {
-        spec before = @ledger
-        charge_us = @ledger.charge(chosen, frame)
-        weight = weight_of(@ledger, chosen)
-        weighted_us = (i128(charge_us) * 100 + weight - 1) / weight
-
-        // Only the sender's deficit rises, and by no more than its charge rounded up by itself.
-        prove rises(before, @ledger, chosen)
-          == @ledger.stations[chosen].deficit_us - before.stations[chosen].deficit_us
-        prove 0 <= rises(before, @ledger, chosen) <= weighted_us
-        prove every number: StationNumber { has_same_weight(before, @ledger, number) }
-        prove every number: StationNumber {
-          number == chosen or rises(before, @ledger, number) == 0
-        }
-
-        return weighted_us
+      :set_weight(number, weight) => {
+        is_change = weight != weight_of(@ledger, number)
+        @ledger.set_weight(number, weight)
+        if is_change { start_part(edit @turn, number) }
+      }
+      :ask => @turn = new_batch(@ledger.choose_next())
+      :send(frame) => if edit @turn is some(turn) and turn.frames < 64 {
+        turn.send(edit @ledger, frame)
       }
     }
   } catch _ {}
 
-  0
+  @turn?.weighted_us else 0
 }
+
+fn start_part(edit turn: Batch?, reweighed: StationNumber) {
+  if edit turn is some(it) and it.station == reweighed {
+    it.earlier_parts_us = it.weighted_us
+    it.this_part_us = 0
+  }
+}
+
+fn Batch.send(edit self, edit ledger: Ledger, frame: Transmission) {
+  proved require @fits(ledger)
+
+  claim @fits(ledger) and @station == old @station and @rises_us >= old @rises_us
+  claim if fails { identical(self, old self) and identical(ledger, old ledger) }
+  claim every number: StationNumber {
+    (was, now) = (account(old ledger, number), account(ledger, number))
+    now.is_active == was.is_active
+      and now.quantum_us == was.quantum_us
+      and now.deficit_us - was.deficit_us
+        == if number == @station { @rises_us - old @rises_us } else { 0 }
+  }
+
+  claim every number: StationNumber {
+    has_same_weight(old ledger, ledger, number)
+      and rises(old ledger, ledger, number)
+        == if number == @station { @rises_us - old @rises_us } else { 0 }
+  }
+
+  deficit_us = ledger.stations.get(@station)?.deficit_us else 0
+  charge_us = ledger.charge(@station, frame)
+  sender = ledger.stations[@station]
+  @frames += 1
+  @rises_us += i128(sender.deficit_us) - deficit_us
+  @this_part_us += charge_us
+  @weighted_us = @earlier_parts_us + (@this_part_us * 100 + sender.weight - 1) / sender.weight
+  proof rises_are_at_most_rounded_up(sender, @this_part_us)
+}
+
+// Whether a turn's rises are covered by its weighted airtime, and will be after more charges.
+spec fn Batch.fits(self, ledger: Ledger) -> Bool {
+  sender = account(ledger, @station)
+  0 <= @rises_us <= @weighted_us
+    and 0 <= @this_part_us <= sender.airtime_us - sender.airtime_before_weight_us
+    and @rises_us <= @earlier_parts_us + sender.rises_after(0) - sender.rises_after(-@this_part_us)
+}
+
+proof fn rises_are_at_most_rounded_up(sender: Station, last_us: Int) {
+  require 0 <= last_us <= sender.airtime_us - sender.airtime_before_weight_us
+
+  claim sender.rises_after(0) - sender.rises_after(-last_us)
+    <= (last_us * 100 + sender.weight - 1) / sender.weight
+}
+
+spec fn account(ledger: Ledger, number: StationNumber) -> Station {
+  ledger.stations.get(number) else Station { quantum_us: 0 }
+}
+
+spec fn AccessPoint.risen(self, number: StationNumber) -> Int {
+  if @turn is some(turn) and turn.station == number { turn.rises_us } else { 0 }
+}
+
+fn AccessPoint.is_serving(self, number: StationNumber) -> Bool { @turn?.station == number }
 
 // A station that hasn't been added yet will start at 100.
 fn weight_of(ledger: Ledger, number: StationNumber) -> Weight {
   if ledger.stations.get(number) is some(station) { station.weight } else { 100 }
-}
-
-spec fn no_frame_is_longer(steps: [Step], longest_us: Int) -> Bool {
-  every step in steps {
-    if step is :send(frame) { frame.exact_charge() <= longest_us }
-  }
 }
 
 spec fn is_active(ledger: Ledger, number: StationNumber) -> Bool {
@@ -118,7 +191,7 @@ spec fn rises(before: Ledger, after: Ledger, number: StationNumber) -> Int {
   rises_so_far(after, number) - rises_so_far(before, number)
 }
 
-// Two states of a ledger. `longest_us` is the longest weighted transmission that a law counts.
+// Two states of a ledger. `longest_us` is the longest weighted turn that a law counts.
 pub data Stretch { before: Ledger, after: Ledger, longest_us: i128 = 0 }
 
 // Whether a's weighted gain (gain × 100 / weight) is at most `most_us` more than b's. Both sides
@@ -129,11 +202,59 @@ spec fn Stretch.leads_by_at_most(self, a: StationNumber, b: StationNumber, most_
     <= most_us * weight_a * weight_b
 }
 
+// How far a's deficit is above b's.
+spec fn gap(ledger: Ledger, a: StationNumber, b: StationNumber) -> Int {
+  account(ledger, a).deficit_us - account(ledger, b).deficit_us
+}
+
+// Two active stations with equal quanta are at most one turn apart, because neither is given a turn
+// while it's above the other.
+spec fn AccessPoint.keeps_close(self, a: StationNumber, b: StationNumber, longest_us: Int) -> Bool {
+  is_active(@ledger, a)
+    and is_active(@ledger, b)
+    and account(@ledger, a).quantum_us == account(@ledger, b).quantum_us
+    and gap(@ledger, a, b).abs() <= longest_us
+    and (if @is_serving(a) { gap(@ledger, a, b) <= @risen(a) })
+    and (if @is_serving(b) { gap(@ledger, b, a) <= @risen(b) })
+}
+
+// One step of the next law. This takes and returns the longest weighted turn that a or b has had.
+fn AccessPoint.take_close_step(
+  edit self,
+  step: Step,
+  a: StationNumber,
+  b: StationNumber,
+  longest_us: i128,
+) -> i128 {
+  proved require @keeps_close(a, b, longest_us) and step.keeps_active(a) and step.keeps_active(b)
+  proved require step.keeps_weight(a, weight_of(@ledger, a))
+  proved require step.keeps_weight(b, weight_of(@ledger, b))
+
+  claim has_same_weight(old @ledger, @ledger, a) and has_same_weight(old @ledger, @ledger, b)
+  claim gap(@ledger, a, b) - gap(old @ledger, a, b)
+      == rises(old @ledger, @ledger, a) - rises(old @ledger, @ledger, b) by {
+    cases step
+  }
+
+  claim @keeps_close(a, b, result) by { cases step }
+
+  spec before = self
+  weighted_us = @take_step(step)
+  prove is_active(@ledger, a) and is_active(@ledger, b) by { cases step }
+  prove account(@ledger, a).quantum_us == account(@ledger, b).quantum_us by { cases step }
+  prove gap(@ledger, a, b) - gap(before.ledger, a, b)
+      == rises(before.ledger, @ledger, a) - rises(before.ledger, @ledger, b) by {
+    cases step
+  }
+
+  if @is_serving(a) or @is_serving(b) { max(longest_us, weighted_us) } else { longest_us }
+}
+
 // Air follows the weights. Take any ledger, and two stations that have equal quanta and equal
 // deficits. While both stay active and keep their weights, their weighted gains are never further
-// apart than the longest weighted transmission that either sends, plus 2 µs. The other stations may
-// have any quanta and weights, and may come and go. `turn` is the station, if any, that has been
-// chosen and has yet to send.
+// apart than the longest weighted turn that either has, plus 2 µs. The other stations may
+// have any quanta and weights, and may come and go. `turn` is the station, if any, whose turn is
+// under way.
 pub fn air_follows_the_weights(
   start: Ledger,
   steps: [Step],
@@ -149,23 +270,18 @@ pub fn air_follows_the_weights(
   claim result.leads_by_at_most(a, b, result.longest_us + 2)
   claim result.leads_by_at_most(b, a, result.longest_us + 2)
 
-  var point = AccessPoint { ledger: start, turn }, longest_us: i128 = 0
+  // Their rises are that close with no 2 µs.
+  claim has_same_weight(start, result.after, a) and has_same_weight(start, result.after, b)
+  claim (rises(start, result.after, a) - rises(start, result.after, b)).abs() <= result.longest_us
+
+  var point = AccessPoint.new(start, turn), longest_us: i128 = 0
   for step in steps {
     invariant has_same_weight(start, point.ledger, a) and has_same_weight(start, point.ledger, b)
-    invariant point.ledger.stations.get(a) is some(first)
-      and point.ledger.stations.get(b) is some(second)
-      and first.is_active
-      and second.is_active
-      and first.quantum_us == second.quantum_us
-      and first.deficit_us - second.deficit_us
-        == rises(start, point.ledger, a) - rises(start, point.ledger, b)
-      and (first.deficit_us - second.deficit_us).abs() <= longest_us
-      and (point.turn != a or first.deficit_us <= second.deficit_us)
-      and (point.turn != b or second.deficit_us <= first.deficit_us)
+    invariant point.keeps_close(a, b, longest_us)
+    invariant gap(point.ledger, a, b)
+      == rises(start, point.ledger, a) - rises(start, point.ledger, b)
 
-    is_their_turn = point.turn == a or point.turn == b
-    weighted_us = point.take_step(step)
-    if is_their_turn { longest_us = max(longest_us, weighted_us) }
+    longest_us = point.take_close_step(step, a, b, longest_us)
   }
 
   stretch = Stretch { before: start, after: point.ledger, longest_us }
@@ -175,44 +291,23 @@ pub fn air_follows_the_weights(
 }
 
 // A slow station can't crowd out a fast one. This is the same law for two stations whose weights
-// are
-// 100. Nothing is rounded, so their gains are never more than one transmission apart.
+// are 100. Nothing is rounded, so their gains are never more than one turn apart.
 pub fn equal_quanta_give_equal_airtime(
   start: Ledger,
   steps: [Step],
   a: StationNumber,
   b: StationNumber,
-  longest_us: u64,
   turn: StationNumber? = none,
-) -> Ledger {
-  proved require no_frame_is_longer(steps, longest_us)
+) -> Stretch {
   proved require stays_active(start, steps, a) and stays_active(start, steps, b)
   proved require start.stations[a].quantum_us == start.stations[b].quantum_us
   proved require start.stations[a].deficit_us == start.stations[b].deficit_us
   proved require weight_of(start, a) == 100 and weight_of(start, b) == 100
   proved require keeps_weight(start, steps, a) and keeps_weight(start, steps, b)
 
-  claim (gain(start, result, a) - gain(start, result, b)).abs() <= longest_us
+  claim (gain(start, result.after, a) - gain(start, result.after, b)).abs() <= result.longest_us
 
-  var point = AccessPoint { ledger: start, turn }
-  for step in steps {
-    invariant point.ledger.stations.get(a) is some(first)
-      and point.ledger.stations.get(b) is some(second)
-      and first.is_active
-      and second.is_active
-      and first.quantum_us == second.quantum_us
-      and first.weight == 100
-      and second.weight == 100
-      and first.deficit_us - second.deficit_us
-        == gain(start, point.ledger, a) - gain(start, point.ledger, b)
-      and (first.deficit_us - second.deficit_us).abs() <= longest_us
-      and (point.turn != a or first.deficit_us <= second.deficit_us)
-      and (point.turn != b or second.deficit_us <= first.deficit_us)
-
-    _ = point.take_step(step)
-  }
-
-  point.ledger
+  air_follows_the_weights(start, steps, a, b, turn)
 }
 
 spec fn Step.has_quantum(self, quantum_us: u64) -> Bool {
@@ -232,11 +327,11 @@ spec fn paid_off(before: Ledger, after: Ledger, number: StationNumber) -> Int {
   debt(before, number) + rises(before, after, number) - debt(after, number)
 }
 
-// The quanta are equal, and nobody is more than one weighted transmission in debt, because only a
+// The quanta are equal, and nobody is more than one weighted turn in debt, because only a
 // station with no debt is given a turn. So no debt is over the allowance either.
 spec fn AccessPoint.is_in_order(self, quantum_us: u64, longest_us: Int) -> Bool {
   longest_us >= 0
-    and (if @turn is some(chosen) { debt(@ledger, chosen) == 0 })
+    and (if @turn is some(turn) { debt(@ledger, turn.station) == turn.rises_us })
     and every number, station in @ledger.stations {
       station.quantum_us == quantum_us
         and debt(@ledger, number) <= longest_us
@@ -245,7 +340,7 @@ spec fn AccessPoint.is_in_order(self, quantum_us: u64, longest_us: Int) -> Bool 
 }
 
 // One step of the next laws. Debt is only ever paid off by the same amount for all who are active.
-// This takes and returns the longest weighted transmission so far.
+// This takes and returns the longest weighted turn so far.
 fn AccessPoint.take_fair_step(edit self, step: Step, quantum_us: u64, longest_us: i128) -> i128 {
   proved require @is_in_order(quantum_us, longest_us) and step.has_quantum(quantum_us)
 
@@ -279,7 +374,7 @@ pub fn nothing_in_turn_is_forgiven(history: [Step], change: Step, quantum_us: u6
 
   claim every other: StationNumber { debt(result.after, other) == debt(result.before, other) }
 
-  var point = AccessPoint { ledger: Ledger.new() }, longest_us: i128 = 0
+  var point = AccessPoint.new(Ledger.new()), longest_us: i128 = 0
   for step in history {
     invariant point.is_in_order(quantum_us, longest_us)
 
@@ -294,8 +389,8 @@ pub fn nothing_in_turn_is_forgiven(history: [Step], change: Step, quantum_us: u6
 // Nobody wins air by going idle or leaving, and coming back. Give a new ledger any history, and
 // then any more steps, with equal quanta throughout. If `stayer` is active for all of those steps,
 // and neither it nor `other` changes weight in them, then `other` gains at most two weighted
-// transmissions on it, plus 2 µs, however often any station comes and goes. The history's
-// transmissions count too, since the stayer may still owe one.
+// turns on it, plus 2 µs, however often any station comes and goes. The history's
+// turns count too, since the stayer may still owe one.
 pub fn coming_back_wins_no_weighted_air(
   history: [Step],
   steps: [Step],
@@ -312,7 +407,7 @@ pub fn coming_back_wins_no_weighted_air(
     result.leads_by_at_most(other, stayer, 2 * result.longest_us + 2)
   }
 
-  var point = AccessPoint { ledger: Ledger.new() }, longest_us: i128 = 0
+  var point = AccessPoint.new(Ledger.new()), longest_us: i128 = 0
   for step in history {
     invariant point.is_in_order(quantum_us, longest_us)
 
@@ -339,13 +434,8 @@ pub fn coming_back_wins_no_weighted_air(
   stretch
 }
 
-spec fn Step.is_within(self, quantum_us: u64, longest_us: u64) -> Bool {
-  match self {
-    :add(_, quantum) => quantum == quantum_us
-    :send(frame) => frame.exact_charge() <= longest_us
-    :set_weight(_, weight) => weight == 100
-    :leave(_) | :set_active(_, _) | :ask => true
-  }
+spec fn Step.is_even(self, quantum_us: u64) -> Bool {
+  @has_quantum(quantum_us) and if self is :set_weight(_, weight) { weight == 100 }
 }
 
 spec fn is_unweighted(ledger: Ledger) -> Bool {
@@ -355,78 +445,80 @@ spec fn is_unweighted(ledger: Ledger) -> Bool {
 }
 
 // Where every weight is always 100, nothing is rounded, and the last law needs no 2 µs: no station
-// gains more than two transmissions on the stayer, however often that station or any other comes
+// gains more than two turns on the stayer, however often that station or any other comes
 // and goes. The stayer may itself have just come back, as the last step of the history.
 pub fn coming_back_wins_no_air(
   history: [Step],
   steps: [Step],
   stayer: StationNumber,
   quantum_us: u64,
-  longest_us: u64,
 ) -> Stretch {
-  proved require every step in history { step.is_within(quantum_us, longest_us) }
-  proved require every step in steps { step.is_within(quantum_us, longest_us) }
+  proved require every step in history { step.is_even(quantum_us) }
+  proved require every step in steps { step.is_even(quantum_us) }
 
   spec stayers_gain = gain(result.before, result.after, stayer)
 
   claim if stays_active(result.before, steps, stayer) {
     every other: StationNumber {
-      gain(result.before, result.after, other) <= stayers_gain + 2 * longest_us
+      gain(result.before, result.after, other) <= stayers_gain + 2 * result.longest_us
     }
   }
 
-  // The second transmission is the debt that the stayer started with. If they start level, it's
+  // The second turn is the debt that the stayer started with. If they start level, it's
   // one.
   claim if stays_active(result.before, steps, stayer) {
     every other: StationNumber {
       gain(result.before, result.after, other)
-        <= stayers_gain + longest_us + debt(result.before, stayer) - debt(result.before, other)
+        <= stayers_gain
+          + result.longest_us
+          + debt(result.before, stayer)
+          - debt(result.before, other)
     }
   }
 
-  var point = AccessPoint { ledger: Ledger.new() }
+  var point = AccessPoint.new(Ledger.new()), longest_us: i128 = 0
   for step in history {
     invariant point.is_in_order(quantum_us, longest_us) and is_unweighted(point.ledger)
 
-    _ = point.take_fair_step(step, quantum_us, longest_us)
+    longest_us = point.take_fair_step(step, quantum_us, longest_us)
   }
 
   before = copy point.ledger
   for step in steps {
     invariant point.is_in_order(quantum_us, longest_us) and is_unweighted(point.ledger)
+    invariant debt(before, stayer) <= longest_us
     invariant if stays_active(before, steps, stayer) {
       is_active(point.ledger, stayer) and every other: StationNumber {
         paid_off(before, point.ledger, other) <= paid_off(before, point.ledger, stayer)
       }
     }
 
-    _ = point.take_fair_step(step, quantum_us, longest_us)
+    longest_us = point.take_fair_step(step, quantum_us, longest_us)
   }
 
-  Stretch { before, after: point.ledger }
+  Stretch { before, after: point.ledger, longest_us }
 }
 
 // Nobody is shut out, where every weight is always 100. For as long as a station is active and gets
-// no air, all the others together get at most two transmissions each. That covers the wait of a
+// no air, all the others together get at most two turns' worth each. That covers the wait of a
 // station that has just come back, and the wait of the others when it does.
 pub fn no_wait_is_long(
   history: [Step],
   steps: [Step],
   waiting: StationNumber,
   quantum_us: u64,
-  longest_us: u64,
 ) -> Stretch {
-  proved require every step in history { step.is_within(quantum_us, longest_us) }
-  proved require every step in steps { step.is_within(quantum_us, longest_us) }
+  proved require every step in history { step.is_even(quantum_us) }
+  proved require every step in steps { step.is_even(quantum_us) }
 
   claim if stays_active(result.before, steps, waiting)
       and gain(result.before, result.after, waiting) == 0 {
     result.after.total_airtime_us - result.before.total_airtime_us
-      <= (result.after.stations.size - 1) * 2 * longest_us
+      <= (result.after.stations.size - 1) * 2 * result.longest_us
   }
 
-  stretch = coming_back_wins_no_air(history, steps, waiting, quantum_us, longest_us)
-  proof gains_add_up(stretch.before, stretch.after, waiting, 2 * longest_us)
+  stretch = coming_back_wins_no_air(history, steps, waiting, quantum_us)
+  proof gains_add_up(stretch.before, stretch.after, waiting, 2 * stretch.longest_us)
   stretch
 }
 

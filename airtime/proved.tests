@@ -8,19 +8,26 @@ fn turns(frames_us: [u64]) -> List<Step> {
   frames_us.flat_map(us => [Step.ask, :send(lasting(us))])
 }
 
+// One request, and then all of these frames.
+fn batch(frames_us: [u64]) -> List<Step> {
+  [Step.ask] + frames_us.map(us => Step.send(lasting(us)))
+}
+
 fn airtimes(ledger: Ledger) -> List<u64> { ledger.stations.values().map(it => it.airtime_us) }
 
 test "the law of equal quanta applies to ordinary runs" (frames_us: List<u16>, quantum_us: u16) {
   start = all_active([(1, quantum_us), (2, quantum_us), (3, quantum_us)])
   steps = turns(frames_us.map(us => u64(us)))
-  ledger = equal_quanta_give_equal_airtime(start, steps, 1, 3, frames_us.max() else 0)
-  expect ledger.total_airtime_us == frames_us.sum(us => u64(us))
+  stretch = equal_quanta_give_equal_airtime(start, steps, 1, 3)
+  expect stretch.after.total_airtime_us == frames_us.sum(us => u64(us))
+  expect stretch.longest_us <= (frames_us.max() else 0)
 }
 
 test "stations that start level but not at zero can get one whole transmission apart" {
   var start = all_active([(1, 300), (2, 300)])
   for number in [1, 2] { _ = start.charge(u64(number), lasting(50)) }
-  expect airtimes(equal_quanta_give_equal_airtime(start, turns([900]), 1, 2, 900)) == [950, 50]
+  stretch = equal_quanta_give_equal_airtime(start, turns([900]), 1, 2)
+  expect (airtimes(stretch.after), stretch.longest_us) == ([950, 50], 900)
 }
 
 test "the law of equal quanta covers a station that comes back during another's turn" {
@@ -29,7 +36,7 @@ test "the law of equal quanta covers a station that comes back during another's 
   turn = start.choose_next()
   start.set_active(2, true)
   steps = [Step.send(lasting(900))] + turns([400, 400])
-  expect airtimes(equal_quanta_give_equal_airtime(start, steps, 1, 2, 900, turn)) == [900, 800]
+  expect airtimes(equal_quanta_give_equal_airtime(start, steps, 1, 2, turn).after) == [900, 800]
 }
 
 test "a run carries on after a refusal, and while another station comes and goes" {
@@ -38,7 +45,7 @@ test "a run carries on after a refusal, and while another station comes and goes
   refused: List<Step> = [:add(1, 5), :set_active(9, true), :ask, :send(no_rate)]
   visit = [Step.add(3, 5000), :set_active(3, true)] + turns([100]) + [Step.set_active(3, false)]
   steps = turns([100]) + refused + visit + turns([100, 100, 100])
-  expect airtimes(equal_quanta_give_equal_airtime(start, steps, 1, 2, 100)) == [200, 200, 100]
+  expect airtimes(equal_quanta_give_equal_airtime(start, steps, 1, 2).after) == [200, 200, 100]
 }
 
 fn weighted(weights: [u64]) -> Ledger {
@@ -98,14 +105,14 @@ test "a transmission in turn is still owed after its station leaves and joins ag
 
 test "a station that comes back gains one transmission if it starts level, and two at most" {
   steps = [Step.set_active(1, true)] + turns([900, 900, 900])
-  level = coming_back_wins_no_air(two_stations, steps[..3], 2, 300, 900)
+  level = coming_back_wins_no_air(two_stations, steps[..3], 2, 300)
   expect airtimes(level.after) == [900, 0]
 
   // Station 2 has just sent a frame, and then loses the tie. It waits no longer than that.
   history = two_stations + turns([900])
-  in_debt = coming_back_wins_no_air(history, steps[..5], 2, 300, 900)
+  in_debt = coming_back_wins_no_air(history, steps[..5], 2, 300)
   expect (airtimes(in_debt.before), airtimes(in_debt.after)) == ([0, 900], [1800, 900])
-  expect airtimes(coming_back_wins_no_air(history, steps, 2, 300, 900).after) == [1800, 1800]
+  expect airtimes(coming_back_wins_no_air(history, steps, 2, 300).after) == [1800, 1800]
 }
 
 // Each is tried on every request, for far longer than a drawn run lasts.
@@ -119,7 +126,7 @@ test "no trick with going idle wins a station more than its half" {
     [come_back, :ask, send, leave, :ask, send],
   )
   steps = List.filled(1000, round).flat_map(it => it)
-  stations = coming_back_wins_no_air(two_stations, steps, 2, 300, 12_000).after.stations
+  stations = coming_back_wins_no_air(two_stations, steps, 2, 300).after.stations
   expect 0 < stations[1].airtime_us <= stations[2].airtime_us
 }
 
@@ -133,7 +140,7 @@ test "no trick with leaving wins a station more than its half" {
     [join, wake, :ask, send, leave, :ask, send],
   )
   steps = List.filled(1000, round).flat_map(it => it)
-  stations = coming_back_wins_no_air(two_stations, steps, 2, 300, 12_000).after.stations
+  stations = coming_back_wins_no_air(two_stations, steps, 2, 300).after.stations
   expect 0 < stations[1].airtime_us <= stations[2].airtime_us
 }
 
@@ -145,8 +152,9 @@ test "the law of coming back applies to ordinary runs" (rounds: List<Round>) {
   })
 
   history = two_stations + [Step.add(3, 300)]
-  stretch = coming_back_wins_no_air(history, steps, 2, 300, u16.max_value())
+  stretch = coming_back_wins_no_air(history, steps, 2, 300)
   expect stretch.after.total_airtime_us == rounds.sum(it => u64(it.frame_us))
+  expect stretch.longest_us == (rounds.map(it => it.frame_us).max() else 0)
 }
 
 test "the weighted law of coming back applies to ordinary runs" (
@@ -187,10 +195,30 @@ test "the longest wait is two transmissions for each other station" {
   others: List<u64> = [1, 2, 3]
   history = [Step.add(4, 300), :set_active(4, true)] + turns([900])
   arrivals = others.flat_map(number => [Step.add(number, 300), :set_active(number, true)])
-  waited = no_wait_is_long(history, arrivals + turns([900; 6]), 4, 300, 900)
+  waited = no_wait_is_long(history, arrivals + turns([900; 6]), 4, 300)
   expect airtimes(waited.after) == [900, 1800, 1800, 1800]
-  served = no_wait_is_long(history, arrivals + turns([900; 7]), 4, 300, 900)
+  served = no_wait_is_long(history, arrivals + turns([900; 7]), 4, 300)
   expect airtimes(served.after) == [1800, 1800, 1800, 1800]
+}
+
+test "a turn's length is the sum of up to 64 frames, rounded up once for each weight" {
+  start = weighted([300, 100])
+  full = air_follows_the_weights(start, batch([1000; 65]), 1, 2)
+  expect (airtimes(full.after), full.longest_us) == ([64_000, 0], 21_334)
+
+  sent = Step.send(lasting(1))
+  history = two_stations + [Step.set_weight(2, 300)] + batch([1, 1])
+  steps = [Step.set_weight(2, 1000), sent, :set_weight(2, 1000), sent]
+  expect coming_back_wins_no_weighted_air(history, steps, 2, 1, 300).longest_us == 1 + 1
+}
+
+test "a station that comes back can gain two whole batches" {
+  turn = batch([900; 64])
+  steps = [Step.set_active(1, true)] + turn + turn
+  waited = no_wait_is_long(two_stations + turn, steps, 2, 300)
+  expect (airtimes(waited.after), waited.longest_us) == ([2 * 57_600, 57_600], 57_600)
+  served = no_wait_is_long(two_stations + turn, steps + turn, 2, 300)
+  expect airtimes(served.after) == [2 * 57_600, 2 * 57_600]
 }
 
 // So a wait is bounded in airtime, and not in requests.
