@@ -17,20 +17,23 @@
 5. Air follows the weights, so a slow station can't crowd out a fast one. Take two stations that have
    equal quanta, start level (with equal deficits), stay active with unchanged weights and are served
    as the ledger says. Their weighted airtimes (airtime × 100 / weight) from then on are never further
-   apart than their longest weighted transmission, rounded up, plus 2 µs. If both weights are 100,
-   it's one transmission, with no 2 µs.
+   apart than their longest weighted turn, rounded up, plus 2 µs. If both weights are 100, it's one
+   turn, with no 2 µs. A turn's length is the sum of its transmissions.
 6. Nobody wins air by going idle or leaving, and coming back. If all quanta are equal and stations are
    served as the ledger says, then while no weight changes, no station gains more weighted airtime than
-   two weighted transmissions, rounded up, plus 2 µs, on one that stays active. That's the longest in
+   two weighted turns, rounded up, plus 2 µs, on one that stays active. That's the longest in
    the ledger's life, at the weight that it was charged at, even from before the last change of weight.
-   If every weight is always 100, it's two transmissions, with no 2 µs.
+   If every weight is always 100, it's two turns, with no 2 µs.
 7. Nobody is shut out: on the same terms, and with every weight always 100, an active station never
-   waits for more airtime than two transmissions for each other station, whether it or another has
+   waits for more airtime than two turns for each other station, whether it or another has
    just come back. At other weights, rule 6 limits the wait.
 8. Whatever was charged before, in turn or not, and at any weights, a station that becomes active
    starts within the allowance of the lowest deficit among the other active stations, ahead or behind.
-   The allowance is 20,000 µs, or the largest single rise of a deficit, if that's more.
-9. At any weights, with equal quanta and no charge out of turn, the allowance forgives nothing.
+   The allowance is 20,000 µs, the largest single rise of a deficit, or the largest sum of one turn's
+   rises that were in turn, whichever is most.
+9. At any weights, with equal quanta and no charge out of turn, the allowance forgives nothing. A
+   station's turn runs from the request that names it to the next request, and its first 64 charges in
+   that time are in turn. Rules 5 to 7 take "served as the ledger says" to mean that all charges are.
 10. Airtime is charged in full at any weight, and only the deficit's rise is weighted. After each
     charge, a station's rises since its weight last changed add up to its charges since then
     × 100 / its weight, rounded up. Going idle, coming back or being forgiven doesn't restart that count.
@@ -47,6 +50,9 @@
   stays active owes the others its whole gap, and can cut that by going idle and coming back.
 - The allowance isn't weighted. One frame of 12,000 µs at weight 1 raises it to 1.2 s for every
   station, and at weight 1,000 even 20,000 µs of deficit is 200,000 µs of air.
+- A frame of zero bytes counts toward a turn's 64, and a `tx` counts once, whatever its retries.
+- If a station's weight changes within its turn, the rounding restarts, so in rule 6 each part of that
+  turn is rounded up by itself.
 - A charge is weighted by the station's weight at that moment, even if it was chosen at another. A
   debt that was run up at a low weight is still owed after the weight is raised.
 - A quantum isn't a weight. One that's larger by 100 µs is worth 100 µs more air per request, and if

@@ -16,9 +16,14 @@ move by one amount, so that the deficit that won the last request counts as zero
 credit. Give every station the same quantum, and use weights for unequal shares. NOTES.md has a
 warning about unequal quanta.
 
-A charge that's *out of turn*, because it isn't the chosen station's one transmission for a request,
-could leave a debt of any size. The *allowance* limits what that does to a station that arrives
-later. It's 20,000 µs, or the largest single rise of a deficit so far, if that's more. When a
+A station's *turn* begins when a request names it, and ends at the next request, even one that names
+nobody. Its first 64 charges in that time are *in turn*, even if it goes idle, changes weight, or
+leaves and joins meanwhile. All other charges are *out of turn*, and refused calls don't count. **Log a
+batch of more than 64 frames as one `tx`,** or its station can win air by pausing.
+
+Charges out of turn could leave a debt of any size. The *allowance* limits what that does to a station
+that arrives later. It's 20,000 µs, the largest single rise of a deficit so far, or the largest sum of
+one turn's rises that were in turn, whichever is most, and it grows as each charge is made. When a
 station goes idle or becomes active:
 
 - If the move above leaves the lowest active deficit over the allowance, they all move down further
@@ -124,8 +129,8 @@ fn main() {
 `ledger.set_weight(1, 300)` sets a weight, and `ledger.stations[1].weight` reads it.
 `ledger.leave(1)` says that a station has left, and `add_station` lets it join again. Meanwhile it
 stays in `ledger.stations` with `has_left` set, so its `airtime_us` can still be read.
-`ledger.stations`, `ledger.total_airtime_us` and `ledger.allowance_us` can be read at any time. A
-call that's refused fails with an `airtime.Refusal`:
+`ledger.stations`, `ledger.total_airtime_us`, `ledger.allowance_us` and `ledger.turn` can be read at
+any time. A call that's refused fails with an `airtime.Refusal`:
 
 | Refusal | When |
 |-|-|
@@ -159,30 +164,32 @@ Of the library, for all inputs:
   any debt off a station that stays idle, or any airtime off any station.
 - A station that has left is never topped up, charged or named until it joins again. Leaving and
   joining do to the ledger just what's said above, and change no station's airtime.
-- The allowance, and what happens when a station goes idle or becomes active, are exactly as above.
+- Turns, the allowance, and what happens when a station goes idle or becomes active, are exactly as
+  above. Until its turn ends, a station owes all that it was charged in turn, whatever the quanta are.
 - Whatever was charged before, in turn or not, a station that becomes active starts within the
   allowance of the lowest deficit among the other active stations, ahead or behind.
 
-The laws of fairness below are proved for runs of any length in which every charge is *in turn*: only
-the chosen station sends, at most once, and is charged before the next request. Stations may be added,
-go idle, leave and come back at any point, and any call may be refused.
+The laws of fairness below are proved for runs of any length in which every charge is in turn: only
+the chosen station sends, at most 64 times, and is charged before the next request. Stations may be
+added, go idle, leave and come back at any point, even within a turn, and any call may be refused.
 
-*Weighted* airtime is airtime × 100 / weight. The bounds are counted in *weighted transmissions*. One
-of those is the largest weighted airtime of any single charge in the run, rounded up. Each charge
-includes its retries, and counts at the weight that its station had at the time.
+*Weighted* airtime is airtime × 100 / weight. The bounds are counted in *weighted turns*. One of those
+is the largest weighted airtime of any one turn's charges together, rounded up, so with one frame in
+each turn, it's one transmission. Each charge includes its retries, and counts at the weight that its
+station had at the time. If that changes within a turn, each part is rounded up by itself.
 
 - **Air follows the weights.** From any moment when two stations have equal quanta and equal
   deficits, and for as long as both stay active and keep their weights, the weighted airtimes that
-  they get are at most one weighted transmission apart, plus 2 µs. The other stations' quanta,
+  they get are at most one weighted turn apart, plus 2 µs. The other stations' quanta,
   weights and transmissions don't matter.
 - **Coming back wins nothing.** If all quanta are equal, then while a station stays active, no other
-  gains more weighted airtime on it than two weighted transmissions, plus 2 µs, however often that
+  gains more weighted airtime on it than two weighted turns, plus 2 µs, however often that
   one goes idle and comes back. Neither of the two may change its weight meanwhile. If its weight is
   100, the other may also leave and join again.
 - **Nothing is forgiven.** If all quanta are equal, the allowance takes no debt off any station,
   whatever the weights are and however they change. Nor does leaving or joining again.
 - **Nobody is shut out.** If all quanta are equal and every weight is always 100, then while an active
-  station waits, each other station gets at most two transmissions' worth of air. That goes for one
+  station waits, each other station gets at most two turns' worth of air. That goes for one
   that has just come back, and for those that it comes back to.
 
 If every weight is always 100, the first two laws hold without the 2 µs.
@@ -200,7 +207,7 @@ of the 2 µs. Here is where they stop:
   only tested.
 - The last three laws are false if the quanta aren't equal (see NOTES.md).
 - For those three, the run is the ledger's whole life. One charge out of turn or one unequal quantum
-  puts it outside them, however long ago that was. One very long transmission, or one at a very low
+  puts it outside them, however long ago that was. One very long turn, or one at a very low
   weight, widens their bounds for good.
 - A wait is bounded in airtime, not in requests, since a station that's charged nothing keeps its
   place.

@@ -145,14 +145,19 @@ type Event = mark(Few, Bool) | burst(Few, frames: u8, frame_us: u16) | ask
 // most turns of 243 µs that one station may get before another has any.
 fn after_arrival(events: [Event]) -> (Ledger, Int) {
   var ledger = all_active([(0, 300), (1, 300), (2, 300)]), allowance_us = 20_000
+  var named: u64? = none, turn_us = List<Int>()
   for event in events {
     match event {
       :mark(number, is_active) => ledger.set_active(number, is_active)
       :burst(number, frames, frame_us) => for _ in 0..frames {
         _ = ledger.charge(number, lasting(frame_us))
-        allowance_us = max(allowance_us, Int(frame_us))
+        if named == number and turn_us.size < 64 { turn_us.push(frame_us) }
+        allowance_us = max(allowance_us, max(Int(frame_us), turn_us.sum()))
       }
-      :ask => _ = ledger.choose_next()
+      :ask => {
+        named = ledger.choose_next()
+        turn_us.clear()
+      }
     }
   }
 

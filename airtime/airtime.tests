@@ -81,6 +81,10 @@ data Model {
   baseline: i128 = 0,
   largest: i128 = 0,
   answer: u64? = none,
+
+  // Whom the last request named, and all of that station's rises since.
+  named: u64? = none,
+  named_rises: List<i128> = [],
 }
 
 fn Model.position(self, number: u64) -> Int {
@@ -117,7 +121,8 @@ fn Model.after(take self, step: Step) -> Model {
       next.overpaid[number] = overpaid + rise * weight
       next.accounts[at].deficit += rise
       next.accounts[at].airtime += amount.us()
-      next.largest = max(next.largest, rise)
+      if next.named == number { next.named_rises.push(rise) }
+      next.largest = max(max(next.largest, rise), next.named_rises.first_items(64).sum())
       next.answer = amount.us()
     }
     :mark(number, is_active) => {
@@ -163,6 +168,9 @@ fn Model.after(take self, step: Step) -> Model {
         next.baseline = first.deficit
         next.answer = first.number
       }
+
+      next.named = next.answer
+      next.named_rises = []
     }
   }
 
@@ -186,6 +194,22 @@ fn Ledger.take_step(edit self, step: Step) -> u64? {
 }
 
 test "the ledger agrees with a plain model" (quantum: Amount, steps: List<Step>) {
+  expect_agreement(quantum, steps)
+}
+
+// Steps that are drawn one by one never fill a turn.
+type Repeats = Int where 0 <= it <= 70
+data Burst { before: List<Step>, number: Few, frame_us: u16, frames: Repeats }
+
+test "it also agrees when frames come in bursts" (bursts: List<Burst>) {
+  steps = bursts.flat_map(it => {
+    it.before + List.filled(it.frames, Step.send(it.number, :ordinary(it.frame_us)))
+  })
+
+  expect_agreement(:ordinary(300), [Step.ask] + steps)
+}
+
+fn expect_agreement(quantum: Amount, steps: List<Step>) {
   opening: List<Step> = [:add(2, quantum), :add(1, quantum), :mark(1, true), :mark(2, true)]
   var ledger = Ledger.new(), model = Model {}
   for step in opening + steps {

@@ -16,6 +16,12 @@ pub data Station {
 
 pub type Stations = Map<StationNumber, Station>
 
+const max_charges_in_turn = 64
+
+// A turn begins when a request names a station, and ends at the next request. This counts the
+// charges that are in turn, which are that station's first 64, whatever else it does meanwhile.
+pub data Turn { station: StationNumber, charges: Int = 0, rises_us: u64 = 0 }
+
 pub type Ledger {
   pub readonly stations: Stations = Map(),
   pub readonly total_airtime_us: u64 = 0,
@@ -25,8 +31,11 @@ pub type Ledger {
   pub readonly baseline_us: Int = 0,
 
   // How far from the front of the line a station may start when it becomes active. It grows to the
-  // largest single rise, so that a debt from one transmission is always owed in full.
+  // largest single rise, and to the largest sum of a turn's rises, so that a debt from one
+  // transmission or one turn is always owed in full.
   pub readonly allowance_us: u64 = 20_000,
+
+  pub readonly turn: Turn? = none,
 }
   claim @total_airtime_us == sum_of_airtime(@stations)
   claim @allowance_us >= 20_000
@@ -45,6 +54,15 @@ pub type Ledger {
     if station.is_active { station.deficit_us >= @baseline_us }
   }
 
+  // A station owes all that it has been charged in its current turn, whatever the quanta are and
+  // however it comes and goes.
+  claim if @turn is some(turn) {
+    0 <= turn.charges <= 64
+      and turn.rises_us <= @allowance_us
+      and @stations.get(turn.station) is some(station)
+      and turn.rises_us <= station.deficit_us - (if station.is_active { @baseline_us } else { 0 })
+  }
+
   // These bind any method that's added later, too. A refusal changes nothing, no airtime ever goes
   // down, as it would by wrapping, and nothing takes any debt off a station that stays idle. One
   // that becomes active keeps its debt up to the allowance.
@@ -60,6 +78,9 @@ pub type Ledger {
           or (now.is_active and now.deficit_us == @allowance_us))
     }
   }
+
+  // Only a request ends a turn, and only a charge counts toward it.
+  claim every pub method except [choose_next, charge] { @turn == old @turn }
 
   // A station that has left is never topped up or charged until it joins again.
   claim every pub method except [add_station] {
@@ -99,7 +120,7 @@ spec fn Ledger.is_near_the_others(self, number: StationNumber) -> Bool {
 spec fn sum_of_airtime(stations: Stations) -> Int { stations.values().sum(it => it.airtime_us) }
 
 pub fn Ledger.new() -> Ledger {
-  claim result.stations.is_empty() and result.allowance_us == 20_000
+  claim result.stations.is_empty() and result.allowance_us == 20_000 and result.turn is none
 
   Ledger {}
 }
@@ -172,7 +193,15 @@ pub fn Ledger.charge(edit self, number: StationNumber, sent: Transmission) -> u6
         and not after.has_left
         and after.weight == before.weight
         and after.airtime_before_weight_us == before.airtime_before_weight_us
-        and @allowance_us == max(old @allowance_us, rise)
+        and if old @turn is some(was) and was.station == number and was.charges < 64 {
+          @turn is some(now)
+            and now.station == number
+            and now.charges == was.charges + 1
+            and now.rises_us == was.rises_us + rise
+            and @allowance_us == max(old @allowance_us, now.rises_us)
+        } else {
+          @turn == old @turn and @allowance_us == max(old @allowance_us, rise)
+        }
     }
   } else {
     fails Refusal.unknown_station
@@ -204,5 +233,11 @@ pub fn Ledger.charge(edit self, number: StationNumber, sent: Transmission) -> u6
 
   // The rise fits, because the deficit fits both before and after it.
   @allowance_us = max(@allowance_us, u64(rise_us))
+  if edit @turn is some(turn) and turn.station == number and turn.charges < max_charges_in_turn {
+    turn.charges += 1
+    turn.rises_us += u64(rise_us)  // The sum fits too, because the station still owes all of it.
+    @allowance_us = max(@allowance_us, turn.rises_us)
+  }
+
   charge_us
 }

@@ -1,4 +1,4 @@
-import ./helpers { deficits, lasting }
+import ./helpers { all_active, deficits, lasting }
 
 fn two_stations() -> Ledger {
   var ledger = Ledger.new()
@@ -57,4 +57,33 @@ test "a refused charge doesn't raise the allowance" {
   expect ledger.charge(3, lasting(50_000)) fails :unknown_station
   expect ledger.charge(1, lasting(1 << 63)) fails :deficit_overflow
   expect ledger.allowance_us == 20_000
+}
+
+test "a turn's first 64 charges add up in the allowance, and refused ones don't count" {
+  var ledger = all_active([(1, 300), (2, 300)])
+  expect ledger.choose_next() == 1
+  for sent in 1..=70 {
+    expect ledger.charge(1, lasting((1 << 63) + 1000)) fails :deficit_overflow
+    _ = ledger.charge(2, lasting(7))
+    _ = ledger.charge(1, lasting(1000))
+    expect ledger.allowance_us == sent.clamp(20, 64) * 1000
+  }
+}
+
+test "a refused request doesn't end a turn" {
+  var ledger = all_active([(1, 1 << 63)])
+  expect ledger.choose_next() == 1
+  _ = ledger.charge(1, lasting(15_000))
+  expect ledger.choose_next() fails :refill_overflow
+  _ = ledger.charge(1, lasting(15_000))
+  expect ledger.allowance_us == 30_000
+}
+
+test "a turn's sum can reach 2^64 - 1, and then a deficit overflows first" {
+  var ledger = all_active([(1, 1 << 63)])
+  ledger.set_weight(1, 20)
+  expect ledger.choose_next() == 1
+  for _ in 0..3 { _ = ledger.charge(1, lasting(u64.max_value() / 15)) }
+  expect ledger.allowance_us == u64.max_value()
+  expect ledger.charge(1, lasting(1)) fails :deficit_overflow
 }

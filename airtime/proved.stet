@@ -40,6 +40,7 @@ fn new_batch(chosen: StationNumber?) -> Batch? { Batch { station: try chosen } }
 // It carries on after a refusal, so the laws cover runs that have any number of them. This returns
 // the weighted airtime of the current turn so far.
 fn AccessPoint.take_step(edit self, step: Step) -> i128 {
+  claim if (old self).agrees_on_turn() { @agrees_on_turn() } by { cases step }
   claim result >= 0 and every number: StationNumber { 0 <= @risen(number) <= result }
   claim if step is not :ask { @turn?.station == (old @turn)?.station }
   claim if step is not :send(_) { @turn?.rises_us == (old @turn)?.rises_us or step is :ask }
@@ -128,6 +129,15 @@ proof fn rises_are_at_most_rounded_up(sender: Station, last_us: Int) {
 
 spec fn account(ledger: Ledger, number: StationNumber) -> Station {
   ledger.stations.get(number) else Station { quantum_us: 0 }
+}
+
+// Whether the ledger has counted the same turn.
+spec fn AccessPoint.agrees_on_turn(self) -> Bool {
+  batch = @turn else return true
+  @ledger.turn is some(turn)
+    and turn.station == batch.station
+    and turn.charges == batch.frames
+    and turn.rises_us == batch.rises_us
 }
 
 spec fn AccessPoint.risen(self, number: StationNumber) -> Int {
@@ -327,10 +337,11 @@ spec fn paid_off(before: Ledger, after: Ledger, number: StationNumber) -> Int {
   debt(before, number) + rises(before, after, number) - debt(after, number)
 }
 
-// The quanta are equal, and nobody is more than one weighted turn in debt, because only a
-// station with no debt is given a turn. So no debt is over the allowance either.
+// The quanta are equal, and nobody is more than one weighted turn in debt, because only a station
+// with no debt is given a turn. So no debt is over the allowance either.
 spec fn AccessPoint.is_in_order(self, quantum_us: u64, longest_us: Int) -> Bool {
   longest_us >= 0
+    and @agrees_on_turn()
     and (if @turn is some(turn) { debt(@ledger, turn.station) == turn.rises_us })
     and every number, station in @ledger.stations {
       station.quantum_us == quantum_us
@@ -362,7 +373,23 @@ fn AccessPoint.take_fair_step(edit self, step: Step, quantum_us: u64, longest_us
     }
   }
 
-  max(longest_us, @take_step(step))
+  spec before = self
+  weighted_us = @take_step(step)
+  prove @ledger.allowance_us >= before.ledger.allowance_us by { cases step }
+  prove every _, station in @ledger.stations { station.quantum_us == quantum_us } by { cases step }
+  prove every number: StationNumber {
+    if step is not :ask {
+      debt(@ledger, number) == debt(before.ledger, number) + @risen(number) - before.risen(number)
+    }
+  } by {
+    cases step
+  }
+
+  prove every number: StationNumber {
+    if step is :ask { 0 <= debt(@ledger, number) <= debt(before.ledger, number) }
+  }
+
+  max(longest_us, weighted_us)
 }
 
 // The allowance forgives nothing that was charged in turn. Give a new ledger any history with equal

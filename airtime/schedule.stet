@@ -3,7 +3,8 @@
 part of airtime
 
 // Tops up every active station by its quantum, and then returns the active station with the lowest
-// deficit, or none if all are idle. A tie goes to the lowest number.
+// deficit, or none if all are idle. A tie goes to the lowest number. This ends the last turn, and
+// begins that station's.
 pub fn Ledger.choose_next(edit self) -> StationNumber? fails Refusal {
   claim if has_room_for_top_up(old @stations) {
     succeeds and is_topped_up(old @stations, @stations) and is_right_choice(@stations, result)
@@ -17,11 +18,21 @@ pub fn Ledger.choose_next(edit self) -> StationNumber? fails Refusal {
   }
 
   claim if succeeds and result is some(chosen) { not @stations[chosen].has_left }
+  claim if succeeds {
+    if result is some(station) {
+      @turn == Turn { station, charges: 0, rises_us: 0 }
+    } else {
+      @turn is none
+    }
+  }
+
   claim @allowance_us == old @allowance_us
 
   top_up(edit @stations)
+  @turn = none
   first = try first_in_line(@stations)
   @baseline_us = @stations[first].deficit_us
+  @turn = Turn { station: first }
   first
 }
 

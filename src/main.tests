@@ -158,14 +158,28 @@ test "one station's long charge, with its retries, raises the allowance for all"
   expect_report("{three_stations}active 1\n{sent}active 2\nnext\n", report)
 }
 
-test "the active stations keep their gaps when one goes idle" with scenarios {
-  opening = "{three_stations}active 1\nactive 2\nactive 3\nnext\n"
+test "the active stations keep their gaps when the allowance moves them" with scenarios {
+  opening = "{three_stations}active 1\nactive 2\nactive 3\n"
   sent = frames(1, [10_000; 3]) + frames(2, [10_000; 7]) + frames(3, [10_000; 4])
   report = """
     station  airtime_us   share  deficit_us
           1       35000  24.14%       25000
           2       70000  48.28%       60000
           3       40000  27.59%       30000
+
+    served:
+    """
+  expect_report("{opening}{sent}idle 3\n{frames(1, [5000])}active 2\n", report)
+}
+
+test "they don't move past the baseline if the lowest owes only its turn" with scenarios {
+  opening = "{three_stations}active 1\nactive 2\nactive 3\nnext\n"
+  sent = frames(1, [10_000; 3]) + frames(2, [10_000; 7]) + frames(3, [10_000; 4])
+  report = """
+    station  airtime_us   share  deficit_us
+          1       35000  24.14%       35000
+          2       70000  48.28%       70000
+          3       40000  27.59%       40000
 
     served: 1
     """
@@ -185,10 +199,60 @@ test "nothing is forgiven to stations that send in turn" with scenarios {
   expect_report("{opening}{visits}next\n", report)
 }
 
+test "a batch is owed in full after a pause" with scenarios {
+  opening = "{two_stations}active 1\nactive 2\nnext\n{frames(1, [10_000; 3])}"
+  report = """
+    station  airtime_us   share  deficit_us
+          1       30000  60.00%       29400
+          2       20000  40.00%       19400
+
+    served: 1 2 2
+    """
+  expect_report("{opening}idle 1\nactive 1\nnext\n{frames(2, [10_000; 2])}next\n", report)
+}
+
+test "a turn's 65th frame is out of turn" with scenarios {
+  opening = "{two_stations}active 1\nactive 2\nnext\n"
+  report = """
+    station  airtime_us    share  deficit_us
+          1       65000  100.00%       64000
+          2           0    0.00%           0
+
+    served: 1
+    """
+  expect_report("{opening}{frames(1, [1000; 65])}idle 1\nactive 1\n", report)
+}
+
+test "a turn lasts through going idle, and ends at a request that names nobody" with scenarios {
+  frame = frames(1, [12_000])
+  turn = "next\n{frame}{frames(2, [12_000; 3])}idle 1\n{frame}"
+  report = """
+    station  airtime_us   share  deficit_us
+          1       36000  50.00%       24000
+          2       36000  50.00%       24000
+
+    served: 1 -
+    """
+  expect_report("{two_stations}active 1\n{turn}next\n{frame}active 2\nactive 1\n", report)
+}
+
+test "two turns in a row aren't added together, and nor are another's frames" with scenarios {
+  turns = "next\n{frames(1, [15_000])}".repeat(2)
+  report = """
+    station  airtime_us   share  deficit_us
+          1       30000  50.00%       15000
+          2       30000  50.00%       20000
+
+    served: 1 1
+    """
+  expect_report("{two_stations}active 1\n{turns}{frames(2, [15_000; 2])}active 2\n", report)
+}
+
 const huge: u64 = 1 << 62
 
 test "a deficit only has to fit after the whole move" with scenarios {
-  opening = "station 1 {huge}\nstation 2 300\nactive 1\nnext\n"
+  // The empty frames use up the turn, so that the last two don't raise the allowance.
+  opening = "station 1 {huge}\nstation 2 300\nactive 1\nnext\n{frames(1, [0; 63])}"
   report = """
     station           airtime_us    share           deficit_us
           1  9223372036854775813  100.00%  4611686018427387904
@@ -197,6 +261,14 @@ test "a deficit only has to fit after the whole move" with scenarios {
     served: 1
     """
   expect_report("{opening}{frames(1, [huge, huge, 5])}active 2\n", report)
+}
+
+test "a turn's debt isn't forgiven to make a deficit fit" with scenarios {
+  opening = "station 1 {huge}\nstation 2 300\nactive 1\nnext\n"
+  with_tool(() => {
+    expect run_command("", input: "{opening}{frames(1, [huge, huge, 5])}active 2\n")
+      == stopped_with("line 8: {airtime.Refusal.deficit_overflow}")
+  })
 }
 
 test "a deficit that doesn't fit after the whole move is refused" with scenarios {

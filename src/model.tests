@@ -28,6 +28,8 @@ pub type Model {
   accounts: List<Account> = [],
   front: i128 = 0,
   rises: List<i128> = [],
+  named: i128? = none,
+  turns: List<List<i128>> = [],  // For each request, the named station's rises until the next.
   served: Text = "",
   columns: Int = 4,
 }
@@ -76,7 +78,9 @@ pub fn Model.after(self, line: [u8]) -> Model {
       fields = numbers(words, 5, :bad_tx)
       at = next.position(fields[0])
       us = charge(fields[1], fields[2], fields[3], fields[4])
-      next.rises.push(next.accounts[at].pay(us))
+      rise = next.accounts[at].pay(us)
+      next.rises.push(rise)
+      if next.named == fields[0] { next.turns[next.turns.size - 1].push(rise) }
     }
     "next" => {
       _ = numbers(words, 0, :bad_next)
@@ -165,7 +169,8 @@ fn Model.join(edit self, number: i128, quantum: i128) {
 fn Model.mark(edit self, number: i128, is_active: Bool) {
   at = @position(number)
   if @accounts[at].is_active == is_active { return }
-  allowance = max(@rises.max() else 0, 20_000)
+  turn_sums = @turns.map(rises => rises.first_items(64).sum())
+  allowance = max((@rises + turn_sums).max() else 0, 20_000)
   least_debt = @accounts.filter(it => it.is_active).map(it => it.debt).min() else 0
   for edit it in @accounts {
     if it.is_active { it.debt -= max(least_debt - allowance, 0) }
@@ -186,6 +191,8 @@ fn Model.weigh(edit self, number: i128, weight: i128) {
 
 fn Model.ask(edit self) {
   line = @accounts.filter(it => it.is_active).sorted_by(it => it.debt - it.quantum)
+  @named = line.first()?.number
+  @turns.push([])
   first = line.first() else {
     @served.add(" -")
     return
