@@ -98,3 +98,13 @@ test "a station that leaves and joins after every frame gets just its weight's s
 
   expect ledger.stations.values().map(it => Int(it.airtime_us / 1200)) == frames
 }
+
+test "a guest that reconnects still gets just its fifth of the air" {
+  var ledger = all_active([(1, 300), (2, 300)])
+  ledger.set_weight(2, 25)
+  ledger.leave(2)
+  ledger.add_station(2, 300)
+  ledger.set_active(2, true)
+  for _ in 0..1000 { _ = serve(edit ledger, 243) }
+  expect ledger.stations[2].airtime_us * 100 / ledger.total_airtime_us == 20
+}
