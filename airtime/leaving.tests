@@ -108,3 +108,36 @@ test "a guest that reconnects still gets just its fifth of the air" {
   for _ in 0..1000 { _ = serve(edit ledger, 243) }
   expect ledger.stations[2].airtime_us * 100 / ledger.total_airtime_us == 20
 }
+
+type Few = u64 where it < 3
+type Event = go(Few) | come(Few) | weigh(Few, Weight) | send(Few, u16) | ask
+
+test "however long it's away, a station that leaves fares just as one that goes idle" (
+  events: List<Event>,
+) {
+  var idling = all_active([(0, 300), (1, 300), (2, 300)]), leaving = copy idling
+  for event in events {
+    match event {
+      :go(number) => {
+        idling.set_active(number, false)
+        if not leaving.stations[number].has_left { leaving.leave(number) }
+      }
+      :come(number) => {
+        idling.set_active(number, true)
+        if leaving.stations[number].has_left { leaving.add_station(number, 300) }
+        leaving.set_active(number, true)
+      }
+      :weigh(number, weight) => if idling.stations[number].is_active {
+        idling.set_weight(number, weight)
+        leaving.set_weight(number, weight)
+      }
+      :send(number, us) => if idling.stations[number].is_active {
+        _ = idling.charge(number, lasting(us))
+        _ = leaving.charge(number, lasting(us))
+      }
+      :ask => expect leaving.choose_next() == idling.choose_next()
+    }
+
+    expect (deficits(leaving), leaving.allowance_us) == (deficits(idling), idling.allowance_us)
+  }
+}

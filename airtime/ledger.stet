@@ -79,6 +79,15 @@ pub type Ledger {
     }
   }
 
+  // Only setting a weight changes one, or restarts a station's count for rounding.
+  claim every pub method except [set_weight] {
+    every number, was in old @stations {
+      @stations.get(number) is some(now)
+        and now.weight == was.weight
+        and now.airtime_before_weight_us == was.airtime_before_weight_us
+    }
+  }
+
   // Only a request ends a turn, and only a charge counts toward it.
   claim every pub method except [choose_next, charge] { @turn == old @turn }
 

@@ -461,6 +461,21 @@ pub fn coming_back_wins_no_weighted_air(
   stretch
 }
 
+// Leaving and joining again with the same quantum wins nothing that going idle doesn't. In any
+// ledger and at any weight, the two end in the same state.
+pub fn reconnecting_is_going_idle(start: Ledger, number: StationNumber) -> (Ledger, Ledger) {
+  claim identical(result.0, result.1)
+
+  var idle = copy start, reconnected = copy start
+  idle.set_active(number, false) catch _ {}
+  {
+    reconnected.leave(number)
+    reconnected.add_station(number, start.stations[number].quantum_us)
+  } catch _ {}
+
+  (idle, reconnected)
+}
+
 spec fn Step.is_even(self, quantum_us: u64) -> Bool {
   @has_quantum(quantum_us) and if self is :set_weight(_, weight) { weight == 100 }
 }
