@@ -1,10 +1,7 @@
 # Notes
 
 ## Open questions
-- Should a station that joins again "like any new station" also start with a deficit of zero? It
-  doesn't: it still owes what it left with, as an idle station would. Otherwise rules 6 and 7 can't
-  hold. Station 1 could leave and join after each frame, owe nothing, win every tie, and shut
-  station 2 out for good. One that left owing nothing does start at zero.
+None.
 
 ## Rules that must always hold
 1. No transmission is charged less than the time that its bytes took at its rate, rounded up to a
@@ -36,11 +33,14 @@
    that time are in turn. Rules 5 to 7 take "served as the ledger says" to mean that all charges are.
 10. Airtime is charged in full at any weight, and only the deficit's rise is weighted. After each
     charge, a station's rises since its weight last changed add up to its charges since then
-    × 100 / its weight, rounded up. Going idle, coming back or being forgiven doesn't restart that count.
+    × 100 / its weight, rounded up. Going idle, leaving, coming back or being forgiven doesn't restart
+    that count.
 11. A weight is a whole number from 1 to 1,000, and starts at 100. Setting one moves no deficit, and
     setting the one that a station already has changes nothing in the ledger.
 12. A station that has left is never topped up, charged or named until it joins again.
 13. The airtimes in the report add up to all that was charged, whoever has left.
+14. At any weight, leaving and joining again with the same quantum wins no more air than going idle and
+    coming back. The station keeps its weight, and still owes the deficit that it left with.
 
 ## Other rules
 - A deficit is a debt: a charge raises it, a top-up lowers it, and below zero it's credit.
@@ -61,10 +61,8 @@
 - A quantum has no limit. A huge one, such as 2^62, can leave every request and every change of
   activity refused, each with a named error.
 - A station only gets a new quantum by leaving and joining again. The account goes with the number,
-  so another device that's given that number takes over its airtime and its debt.
-- Leaving puts a station's weight back to 100, which is a change of weight if it had another. A guest's
-  low weight has to be set again each time that it joins.
-- A station that leaves during its turn can't be charged for it, so log its last `tx` before its `leave`.
+  so another device that's given that number takes over its airtime, its debt and its weight.
+- A station can't be charged while it's away, even in its turn, so log its last `tx` before its `leave`.
 - A log needn't end with a line break.
 - `served:` lists the ledger's answer to each `next`, whichever station then sends.
 - A transmission is charged to its station even if that station is idle, or wasn't the one chosen.

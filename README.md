@@ -99,9 +99,9 @@ An active station that leaves first goes idle, just as with `idle`, and can be r
 way. When an idle one leaves, no deficit moves. From then on, `leave`, `active`, `idle`, `weight` and
 `tx` are refused for it with `unknown_station`.
 
-A `station` line lets it join again: idle, with that line's quantum and a weight of 100. **It still
-owes the deficit that it left with,** up to the allowance once it becomes active, as any idle station
-does. Otherwise it could take all of the air by reconnecting after each frame.
+A `station` line lets it join again: idle, and with that line's quantum. **It keeps its weight and its
+count for rounding, and still owes the deficit that it left with,** up to the allowance once it becomes
+active, as any idle station does. Otherwise it could win air by reconnecting.
 
 The report has one row for each number, whose `airtime_us` and `share` cover all of its visits. If
 it's away at the end of the log, its `deficit_us`, `weight` and `target` are `-`.
@@ -154,8 +154,8 @@ Of the library, for all inputs:
   counting every retry. It goes to that station alone, and the stations' airtimes add up to the total,
   whoever has left.
 - A deficit rises exactly as "Weights" says: never by less than zero, and always within 1 µs of the
-  charge × 100 / the weight. Only a change of weight restarts the rounding. Setting a weight moves
-  no deficit, and setting the same one changes nothing.
+  charge × 100 / the weight. Only setting a new weight changes one, or restarts the rounding. That
+  moves no deficit, and setting the same weight changes nothing.
 - No counter wraps. A call is refused in just the cases in the table, with that name, and then
   changes nothing. No call panics.
 - A request tops up each active station by exactly its quantum. It names the active station with the
@@ -164,6 +164,8 @@ Of the library, for all inputs:
   any debt off a station that stays idle, or any airtime off any station.
 - A station that has left is never topped up, charged or named until it joins again. Leaving and
   joining do to the ledger just what's said above, and change no station's airtime.
+- At any weight, leaving and at once joining again with the same quantum ends in exactly the ledger
+  that going idle would. That the two also agree after a longer absence is only tested.
 - Turns, the allowance, and what happens when a station goes idle or becomes active, are exactly as
   above. Until its turn ends, a station owes all that it was charged in turn, whatever the quanta are.
 - Whatever was charged before, in turn or not, a station that becomes active starts within the
@@ -184,8 +186,7 @@ station had at the time. If that changes within a turn, each part is rounded up 
   weights and transmissions don't matter.
 - **Coming back wins nothing.** If all quanta are equal, then while a station stays active, no other
   gains more weighted airtime on it than two weighted turns, plus 2 µs, however often that
-  one goes idle and comes back. Neither of the two may change its weight meanwhile. If its weight is
-  100, the other may also leave and join again.
+  one goes idle or leaves, and comes back. Neither of the two may change its weight meanwhile.
 - **Nothing is forgiven.** If all quanta are equal, the allowance takes no debt off any station,
   whatever the weights are and however they change. Nor does leaving or joining again.
 - **Nobody is shut out.** If all quanta are equal and every weight is always 100, then while an active
@@ -202,9 +203,6 @@ of the 2 µs. Here is where they stop:
   but the allowance never shrinks, and how many turns it comes to is only tested.
 - A station is its number. A device that comes back under a new number owes nothing, and if it does
   so after every frame, it can shut the others out.
-- Leaving resets a weight to 100, so a guest wins air by reconnecting unless its low weight is set
-  again. It's proved to keep its debt. That it gets just its share once the weight is set again is
-  only tested.
 - The last three laws are false if the quanta aren't equal (see NOTES.md).
 - For those three, the run is the ledger's whole life. One charge out of turn or one unequal quantum
   puts it outside them, however long ago that was. One very long turn, or one at a very low

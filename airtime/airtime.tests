@@ -108,7 +108,7 @@ fn Model.after(take self, step: Step) -> Model {
 
       if edit next.accounts.first_where(it => it.number == number) is some(account) {
         if not account.has_left { fail Refusal.duplicate_station }
-        account = Account { ..joined, deficit: account.deficit, airtime: account.airtime }
+        account = Account { ..account, quantum: quantum.us(), has_left: false }
       } else {
         next.accounts.push(joined)
       }
@@ -155,8 +155,6 @@ fn Model.after(take self, step: Step) -> Model {
       at = next.position(number)
       next = next.after(:mark(number, false))
       next.accounts[at].has_left = true
-      next.accounts[at].weight = 100
-      next.overpaid[number] = 0
     }
     :ask => {
       for edit it in next.accounts {

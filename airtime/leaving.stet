@@ -2,8 +2,8 @@
 
 part of airtime
 
-// Says that a station has left. If it's active, it first goes idle, just as by `set_active`. It
-// gives up its weight, but its airtime and its debt stay in `stations`.
+// Says that a station has left. If it's active, it first goes idle, just as by `set_active`. Its
+// account stays in `stations`, with its airtime, its debt and its weight.
 pub fn Ledger.leave(edit self, number: StationNumber) fails Refusal {
   spec drift_us = (old self).drift_us()
 
@@ -30,15 +30,11 @@ pub fn Ledger.leave(edit self, number: StationNumber) fails Refusal {
     after.has_left
       and after.airtime_us == before.airtime_us
       and after.quantum_us == before.quantum_us
-      and after.airtime_before_weight_us
-        == if before.weight == 100 { before.airtime_before_weight_us } else { before.airtime_us }
   }
 
   claim if fails { identical(self, old self) }
   claim @stations.keys() == (old @stations).keys() and @allowance_us == old @allowance_us
 
-  // Only this first call can be refused.
   @set_active(number, false)
-  @set_weight(number, default_weight)
   @stations[number].has_left = true
 }

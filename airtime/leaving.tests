@@ -18,7 +18,7 @@ test "when an idle station leaves, no deficit moves" {
   expect (deficits(ledger), ledger.baseline_us) == ([-200, 40], -300)
 }
 
-test "a station can't leave if it can't go idle, and then keeps its weight" {
+test "a station can't leave if it can't go idle" {
   var ledger = all_active([(1, 1), (2, 0)])
   ledger.set_weight(1, 300)
   _ = ledger.charge(2, lasting(u64(Int.max_value())))
@@ -53,19 +53,19 @@ test "a station that has left isn't named or topped up, and its airtime can stil
   expect ledger.total_airtime_us == 5100
 }
 
-test "a station joins again idle, with its new quantum and a weight of 100, and only once" {
+test "a station joins again idle, with its new quantum and its old weight, and only once" {
   var ledger = all_active([(1, 300)])
   ledger.set_weight(1, 25)
   ledger.leave(1)
   ledger.add_station(1, 50)
-  expect ledger.stations[1] == Station { quantum_us: 50 }
+  expect ledger.stations[1] == Station { quantum_us: 50, weight: 25 }
   expect ledger.add_station(1, 50) fails :duplicate_station
 }
 
-test "rounding starts afresh on a new visit, even at the same weight" {
+test "the count for rounding carries on from one visit to the next" {
   var ledger = all_active([(1, 300)])
-  for deficit_us in [1, 2, 3] {
-    ledger.set_weight(1, 300)
+  ledger.set_weight(1, 300)
+  for deficit_us in [1, 1, 1, 2] {
     _ = ledger.charge(1, lasting(1))
     expect deficits(ledger) == [deficit_us]
     ledger.leave(1)
@@ -88,8 +88,8 @@ test "a station that joins again keeps its airtime, and owes its debt up to the 
 test "a station that leaves and joins after every frame gets just its weight's share" {
   (weight, frames) = each((100, [500, 500]), (25, [200, 800]), (300, [750, 250]))
   var ledger = all_active([(1, 300), (2, 300)])
+  ledger.set_weight(1, u64(weight))
   for _ in 0..1000 {
-    ledger.set_weight(1, u64(weight))
     _ = serve(edit ledger, 1200)
     ledger.leave(1)
     ledger.add_station(1, 300)

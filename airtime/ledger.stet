@@ -44,10 +44,8 @@ pub type Ledger {
   // An idle station never holds credit.
   claim every _, station in @stations { station.is_active or station.deficit_us >= 0 }
 
-  // A station that has left is idle, and has given up its weight.
-  claim every _, station in @stations {
-    if station.has_left { not station.is_active and station.weight == 100 }
-  }
+  // A station that has left is idle.
+  claim every _, station in @stations { not (station.has_left and station.is_active) }
 
   // No active station is below the baseline, so one that goes idle takes no credit with it.
   claim every _, station in @stations {
@@ -141,22 +139,12 @@ spec fn Ledger.differs_only_at(self, number: StationNumber, earlier: Ledger) -> 
   }
 }
 
-// Adds an idle station that owes nothing, or lets one that has left join again. That one keeps its
-// airtime, and its debt too, since it could otherwise take all of the air by leaving after each
-// frame.
+// Adds an idle station that owes nothing, or lets one that has left join again. That one keeps all
+// of its account but the quantum, since it could otherwise shed a debt or a low weight by leaving.
 pub fn Ledger.add_station(edit self, number: StationNumber, quantum_us: u64) fails Refusal {
   claim if (old @stations).get(number) is some(before) {
     if before.has_left {
-      succeeds
-        and @stations.get(number) == Station {
-          quantum_us,
-          is_active: false,
-          has_left: false,
-          weight: 100,
-          deficit_us: before.deficit_us,
-          airtime_us: before.airtime_us,
-          airtime_before_weight_us: before.airtime_before_weight_us,
-        }
+      succeeds and @stations.get(number) == Station { ..before, quantum_us, has_left: false }
     } else {
       fails Refusal.duplicate_station
     }

@@ -55,16 +55,15 @@ fn AccessPoint.take_step(edit self, step: Step) -> i128 {
   {
     match step {
       :add(number, quantum_us) => @ledger.add_station(number, quantum_us)
-      :leave(number) => {
-        weight = weight_of(@ledger, number)
-        @ledger.leave(number)
-        if weight != 100 { start_part(edit @turn, number) }
-      }
+      :leave(number) => @ledger.leave(number)
       :set_active(number, is_active) => @ledger.set_active(number, is_active)
       :set_weight(number, weight) => {
         is_change = weight != weight_of(@ledger, number)
         @ledger.set_weight(number, weight)
-        if is_change { start_part(edit @turn, number) }
+        if is_change and edit @turn is some(turn) and turn.station == number {
+          turn.earlier_parts_us = turn.weighted_us
+          turn.this_part_us = 0
+        }
       }
       :ask => @turn = new_batch(@ledger.choose_next())
       :send(frame) => if edit @turn is some(turn) and turn.frames < 64 {
@@ -74,13 +73,6 @@ fn AccessPoint.take_step(edit self, step: Step) -> i128 {
   } catch _ {}
 
   @turn?.weighted_us else 0
-}
-
-fn start_part(edit turn: Batch?, reweighed: StationNumber) {
-  if edit turn is some(it) and it.station == reweighed {
-    it.earlier_parts_us = it.weighted_us
-    it.this_part_us = 0
-  }
 }
 
 fn Batch.send(edit self, edit ledger: Ledger, frame: Transmission) {
@@ -172,11 +164,9 @@ spec fn gain(before: Ledger, after: Ledger, number: StationNumber) -> Int {
   airtime(after, number) - airtime(before, number)
 }
 
-// Setting the same weight again isn't a change, and nor is a call that's refused. Leaving sets the
-// weight to 100.
+// Setting the same weight again isn't a change, and nor is a call that's refused.
 spec fn Step.keeps_weight(self, number: StationNumber, weight: Weight) -> Bool {
   not (self is :set_weight(whose, new) and whose == number and new != weight and 1 <= new <= 1000)
-    and (self != :leave(number) or weight == 100)
 }
 
 spec fn keeps_weight(ledger: Ledger, steps: [Step], number: StationNumber) -> Bool {

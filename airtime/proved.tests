@@ -144,6 +144,14 @@ test "no trick with leaving wins a station more than its half" {
   expect 0 < stations[1].airtime_us <= stations[2].airtime_us
 }
 
+test "a guest that reconnects ends up as if it had gone idle, weight and debt included" {
+  var start = weighted([25, 100])
+  expect serve(edit start, 900) == 1
+  (_, reconnected) = reconnecting_is_going_idle(start, 1)
+  expect reconnected.stations[1]
+    == Station { quantum_us: 300, deficit_us: 3600, airtime_us: 900, weight: 25 }
+}
+
 data Round { is_1_active: Bool, is_3_active: Bool, frame_us: u16 }
 
 test "the law of coming back applies to ordinary runs" (rounds: List<Round>) {

@@ -23,8 +23,8 @@ import ./replay { Replay }
 //   tx NUMBER BITS_PER_SECOND FRAME_BYTES RETRIES PREAMBLE_US
 //   next
 //
-// A station that has left joins again by another station line. A weight is from 1 to 1,000, and
-// starts at 100. A # starts a comment.
+// A station that has left joins again by another station line, and keeps its weight. A weight is
+// from 1 to 1,000, and starts at 100. A # starts a comment.
 data Options {
   log: cli.FileOrDash?,  // the log to replay, or else standard input
 }

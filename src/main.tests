@@ -427,8 +427,8 @@ test "a station joins again with a new quantum, and its row covers both visits" 
   second = "next\nactive 1\nnext\n{frames(2, [100])}next\n{frames(1, [200])}"
   report = """
     station  airtime_us   share  deficit_us  weight  target
-          1         400  40.00%         100     100  50.00%
-          2         600  60.00%        -100     100  50.00%
+          1         400  40.00%           0     200  66.67%
+          2         600  60.00%        -100     100  33.33%
 
     served: 1 2 1 2 2 1
     """
@@ -456,6 +456,44 @@ test "a station that joins again still owes its last frame" with scenarios {
     """
   rejoin = "leave 1\nstation 1 100\nactive 1\n"
   expect_report("{both_active}next\n{frames(1, [900])}{rejoin}next\n", report)
+}
+
+test "a guest that joins again keeps its weight" with scenarios {
+  turns = "next\n{frames(1, [400])}next\n{frames(2, [100])}"
+  opening = "{two_stations}weight 2 25\nactive 1\nactive 2\n"
+  report = """
+    station  airtime_us   share  deficit_us  weight  target
+          1         800  80.00%         200     100  80.00%
+          2         200  20.00%         200      25  20.00%
+
+    served: 1 2 1 2
+    """
+  expect_report("{opening}{turns}leave 2\nstation 2 300\nactive 2\n{turns}", report)
+}
+
+test "a station that joins again keeps its count for rounding" with scenarios {
+  frame = frames(1, [1])
+  later_visits = "leave 1\nstation 1 300\n{frame}".repeat(2)
+  report = """
+    station  airtime_us    share  deficit_us  weight  target
+          1           3  100.00%           1     300       -
+
+    served:
+    """
+  expect_report("station 1 300\nweight 1 300\n{frame}{later_visits}", report)
+}
+
+test "a turn lasts through leaving, joining again and a change of weight" with scenarios {
+  opening = "{two_stations}weight 1 25\nactive 1\nactive 2\nnext\n{frames(1, [4000])}"
+  visit = "leave 1\nstation 1 300\n{frames(1, [1000])}weight 1 50\n{frames(1, [3000])}"
+  report = """
+    station  airtime_us    share  deficit_us  weight  target
+          1        8000  100.00%       26000      50  33.33%
+          2           0    0.00%           0     100  66.67%
+
+    served: 1
+    """
+  expect_report("{opening}{visit}active 1\n", report)
 }
 
 test "a line that names a station that has left stops the replay" with scenarios {

@@ -152,14 +152,13 @@ fn Model.deficit(self, account: Account) -> i128 {
   account.debt + if account.is_active { @front } else { 0 }
 }
 
-// Only the airtime and the debt are carried over from an earlier visit.
+// Only the quantum is new on a later visit.
 fn Model.join(edit self, number: i128, quantum: i128) {
   var account = Account { number, quantum }
   if @accounts.find_where(it => it.number == number) is some(at) {
     earlier = @accounts.remove(at)
     if not earlier.is_away { fail Refusal.duplicate_station }
-    account.airtime = earlier.airtime
-    account.debt = earlier.debt
+    account = Account { ..earlier, quantum, is_away: false }
   }
 
   @accounts.push(account)
