@@ -522,6 +522,26 @@ test "leaving is refused if going idle would be" with scenarios {
   })
 }
 
+test "the first request that finds unequal quanta gets a warning, and the same report"
+    with scenarios {
+  stdout = """
+    station  airtime_us  share  deficit_us
+          1           0      -        -600
+          2           0      -       -1200
+
+    served: 1 2 2
+
+    """
+  input = "station 1 300\nstation 2 600\nactive 1\nnext\nactive 2\nnext\nnext\n"
+  with_tool(() => {
+    outcome = run_command("", input: input)
+    expect (outcome.exit_code, outcome.stdout) == (0, stdout)
+    expect outcome.stderr.starts_with("airtime: line 6: warning: unequal_quanta")
+    expect outcome.stderr.contains("equal quanta") and outcome.stderr.contains("weights")
+    expect outcome.stderr.count("\n") == 1
+  })
+}
+
 test "a missing log, and help" with scenarios {
   with_tool(() => {
     expect run_command("x")
