@@ -1,6 +1,6 @@
 // These tests run the real main on a simulated machine.
 import server/scenarios { CommandResult, run_command, start_command }
-import ./model { Model, expected_result }
+import ./model { Model, expected_result, warning }
 
 const office_log: Str = embed "../demo/office.log"
 const meeting_room_log: Str = embed "../demo/meeting-room.log"
@@ -93,9 +93,9 @@ fn frames(number: u64, sizes: [u64]) -> Text {
   sizes.map(size => "tx {number} 8000000 {size} 0 0\n").join("")
 }
 
-fn expect_report(input: Str, report: Str) {
+fn expect_report(input: Str, report: Str, stderr: Str = "") {
   with_tool(() => {
-    expect run_command("", input: input) == CommandResult { stdout: "{report}\n" }
+    expect run_command("", input: input) == CommandResult { stdout: "{report}\n", stderr }
   })
 }
 
@@ -432,7 +432,7 @@ test "a station joins again with a new quantum, and its row covers both visits" 
 
     served: 1 2 1 2 2 1
     """
-  expect_report("{opening}{first}leave 1\nstation 1 50\n{second}", report)
+  expect_report("{opening}{first}leave 1\nstation 1 50\n{second}", report, warning(15))
 }
 
 test "an idle station leaves without moving another's deficit" with scenarios {
@@ -669,6 +669,26 @@ test "the airtimes add up to all that was charged, whoever has left" (visits: Li
     expect airtimes.sum() == visits.sum(it => it.frames_us.sum(us => Int(us)))
     expect outcome == expected_result(log)
   })
+}
+
+data Arrival { who: Who, quantum: Few, is_active: Bool, requests: Few }
+
+// Quanta that are drawn from a few values are often equal, or differ only for an idle station.
+test "there's a warning just if a request finds unequal quanta, and no error follows" (
+  arrivals: List<Arrival>,
+  ends_badly: Bool,
+) with scenarios {
+  var log = "", present = Set<u64>()
+  for arrival in arrivals {
+    number = arrival.who.number
+    if not present.add(number) { log.add("leave {number}\n") }
+    log.add("station {number} {arrival.quantum}\n")
+    if arrival.is_active { log.add("active {number}\n") }
+    log.add("next\n".repeat(Int(arrival.requests)))
+  }
+
+  if ends_badly { log.add("idle 1\n") }
+  with_tool(() => expect_right_result(log))
 }
 
 test "a damaged log gets the right report or the right error" (position: u16, new_byte: u8?)

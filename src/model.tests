@@ -32,12 +32,13 @@ pub type Model {
   turns: List<List<i128>> = [],  // For each request, the named station's rises until the next.
   served: Text = "",
   columns: Int = 4,
+  has_met_unequal_quanta: Bool = false,
 }
 
 pub fn Model.new() -> Model { Model {} }
 
 pub fn expected_result(log: [u8]) -> CommandResult {
-  var model = Model {}
+  var model = Model {}, stderr = ""
   for index, line in log.split('\n').list() {
     model = model.after(line) catch e {
       message = match e {
@@ -47,9 +48,16 @@ pub fn expected_result(log: [u8]) -> CommandResult {
 
       return CommandResult { exit_code: 1, stderr: "airtime: line {index + 1}: {message}\n" }
     }
+
+    if model.has_met_unequal_quanta and stderr.is_empty() { stderr = warning(index + 1) }
   }
 
-  CommandResult { stdout: model.report() }
+  CommandResult { stdout: model.report(), stderr }
+}
+
+pub fn warning(line_number: Int) -> Text {
+  "airtime: line {line_number}: warning: unequal_quanta: the active stations' quanta differ, which "
+    + "can shut one out; use equal quanta, and weights for unequal shares\n"
 }
 
 pub fn Model.after(self, line: [u8]) -> Model {
@@ -192,6 +200,7 @@ fn Model.ask(edit self) {
   line = @accounts.filter(it => it.is_active).sorted_by(it => it.debt - it.quantum)
   @named = line.first()?.number
   @turns.push([])
+  if Set.of(line.map(it => u64(it.quantum))).size > 1 { @has_met_unequal_quanta = true }
   first = line.first() else {
     @served.add(" -")
     return
