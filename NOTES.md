@@ -58,6 +58,8 @@ None.
 - A quantum isn't a weight. One that's larger by 100 µs is worth 100 µs more air per request, and if
   that's more than a transmission takes, the other station is never served. If it's less, the other
   station can win air by going idle at the right times.
+- The warning of unequal quanta is printed once the whole log has been read, just before the report. So
+  it's still printed if the report then can't be written.
 - A quantum has no limit. A huge one, such as 2^62, can leave every request and every change of
   activity refused, each with a named error.
 - A station only gets a new quantum by leaving and joining again. The account goes with the number,

@@ -63,6 +63,10 @@ short can't be noticed: a preamble of `20` that's cut to `2` is read as 2.
 A line that's malformed or refused stops the replay with exit code 1, its line number and no report.
 The code is 2 for bad arguments or an unreadable log, and 3 if the output couldn't be written.
 
+If a `next` finds active stations with different quanta, the command prints one line on standard error,
+for the first such `next` only. It begins `airtime: line N: warning: unequal_quanta`. The report and the
+exit code stay the same, and a replay that's stopped by an error prints only that error.
+
 ## Weights
 
 Active stations share the air in proportion to their weights, at any rate and frame size. **Use equal
@@ -127,6 +131,7 @@ fn main() {
 ```
 
 `ledger.set_weight(1, 300)` sets a weight, and `ledger.stations[1].weight` reads it.
+`ledger.has_unequal_quanta()` says whether two active stations have different quanta.
 `ledger.leave(1)` says that a station has left, and `add_station` lets it join again. Meanwhile it
 stays in `ledger.stations` with `has_left` set, so its `airtime_us` can still be read.
 `ledger.stations`, `ledger.total_airtime_us`, `ledger.allowance_us` and `ledger.turn` can be read at
@@ -160,6 +165,7 @@ Of the library, for all inputs:
   changes nothing. No call panics.
 - A request tops up each active station by exactly its quantum. It names the active station with the
   lowest deficit, with a tie going to the lowest number, and names nobody only if all are idle.
+- `has_unequal_quanta` is true just when two active stations have different quanta.
 - An idle station is never topped up, never holds credit, and comes back with none. No call takes
   any debt off a station that stays idle, or any airtime off any station.
 - A station that has left is never topped up, charged or named until it joins again. Leaving and
@@ -215,9 +221,9 @@ percent, with a half going up, and is never over 100%, and that its own indexes 
 
 ## What's only tested
 
-The rest of the command: reading the log, feeding the ledger, which weights a target is a share of,
-and which numbers are printed and how, including that every station that has left gets its row. Its
-whole output and exit code are compared with a separate model's (src/model.tests), on drawn logs and
+The rest of the command: reading the log, feeding the ledger, when it warns, which weights a target is
+a share of, and which numbers are printed and how, including that every station that has left gets its
+row. Its whole output and exit code are compared with a separate model's (src/model.tests), on drawn logs and
 on damaged copies of the demo. The demo is also tried with drawn mixes of line endings. test/run.sh
 runs the built command with 2,007 stations, with and without weights, with each leaving after every
 frame, and with 250,000 frames out of turn.

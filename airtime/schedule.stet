@@ -36,6 +36,16 @@ pub fn Ledger.choose_next(edit self) -> StationNumber? fails Refusal {
   first
 }
 
+// Whether two active stations have different quanta, which can shut one of them out.
+pub fn Ledger.has_unequal_quanta(self) -> Bool {
+  claim result == any _, a in @stations {
+    a.is_active and any _, b in @stations { b.is_active and a.quantum_us != b.quantum_us }
+  }
+
+  first = @stations.values().first_where(it => it.is_active) else return false
+  @stations.any((_, it) => it.is_active and it.quantum_us != first.quantum_us)
+}
+
 spec fn has_room_for_top_up(stations: Stations) -> Bool {
   every _, station in stations {
     if station.is_active { station.deficit_us - station.quantum_us >= Int.min_value() }

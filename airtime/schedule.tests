@@ -38,3 +38,11 @@ test "a top-up that doesn't fit is refused for every station" {
   expect ledger.choose_next() fails :refill_overflow
   expect ledger == before
 }
+
+test "only the active stations' quanta are compared" {
+  expect not Ledger.new().has_unequal_quanta()
+  var ledger = all_active([(1, 600), (2, 300), (3, 300)])
+  expect ledger.has_unequal_quanta()
+  ledger.set_active(1, false)
+  expect not ledger.has_unequal_quanta()
+}

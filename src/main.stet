@@ -31,6 +31,10 @@ data Options {
 
 Options is cli.Cli { log as "LOG" }
 
+const unequal_quanta: Text =
+  "unequal_quanta: the active stations' quanta differ, which can shut one "
+    + "out; use equal quanta, and weights for unequal shares"
+
 fn report_error(exit_code: u8, message: Str) -> u8 {
   io.report(exit_code, "airtime: {system.unquoted_line(message)}")
 }
@@ -53,13 +57,18 @@ fn main() -> u8 {
   var replay = Replay.new(), line_number = 0
   io.reader_or_stdin(options.log?.path()).each_line(line => {
     line_number += 1
-    if capture.parse(line) is some(event) { replay.apply(event) }
+    if capture.parse(line) is some(event) { replay.apply(event, line_number) }
   }) catch e {
     return match e {
       capture.BadLine(problem) => report_error(1, "line {line_number}: {problem.message}")
       airtime.Refusal(refusal) => report_error(1, "line {line_number}: {refusal}")
       io.Error(error) => report_error(2, "{error}")
     }
+  }
+
+  // This waits for the end of the log, so that a replay that's stopped prints only its error.
+  if replay.unequal_quanta_line is some(line) {
+    Log.line("airtime: line {line}: warning: {system.unquoted_line(unequal_quanta)}")
   }
 
   print_output(replay.report())

@@ -10,11 +10,14 @@ pub type Replay {
 
   // Whether the log has any `weight` line, even one that changes nothing.
   has_weights: Bool = false,
+
+  // The line of the first request that found active stations with different quanta.
+  pub readonly unequal_quanta_line: Int? = none,
 }
 
 pub fn Replay.new() -> Replay { Replay {} }
 
-pub fn Replay.apply(edit self, event: Event) {
+pub fn Replay.apply(edit self, event: Event, line_number: Int) {
   match event {
     :add(number, quantum_us) => @ledger.add_station(number, quantum_us)
     :leave(number) => @ledger.leave(number)
@@ -24,7 +27,12 @@ pub fn Replay.apply(edit self, event: Event) {
       @has_weights = true
     }
     :transmit(number, sent) => _ = @ledger.charge(number, sent)
-    :ask_next => @served.push(@ledger.choose_next())
+    :ask_next => {
+      @served.push(@ledger.choose_next())
+      if @unequal_quanta_line is none and @ledger.has_unequal_quanta() {
+        @unequal_quanta_line = line_number
+      }
+    }
   }
 }
 

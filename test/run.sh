@@ -103,6 +103,16 @@ for charged in 1 2; do
   expect_text out "$charged    $((250050 * 243))"
 done
 
+# A mistyped quantum takes all of 10,000 turns, and gets one warning.
+awk 'BEGIN {
+  print "station 1 300\nstation 2 600\nactive 1\nactive 2"
+  for (i = 0; i < 10000; i++) print "next\ntx", 2, 54000000, 1500, 0, 20
+}' > mistyped.log
+expect_exit 0 "$PROGRAM" mistyped.log
+tail -n 1 out | awk '{ for (i = 2; i <= 10001; i++) if ($i != 2) exit 1 }'
+expect_text err 'airtime: line 5: warning: unequal_quanta'
+[ "$(wc -l < err)" -eq 1 ]
+
 printf 'station 1 300\ntx 1 1 18446744073709551615 0 0\n' > overflow.log
 expect_exit 1 "$PROGRAM" < overflow.log
 expect_text err 'line 2: charge_overflow'
