@@ -2,6 +2,8 @@
 
 part of airtime
 
+import cost
+
 pub type StationNumber = u64
 
 pub data Station {
@@ -103,6 +105,11 @@ pub type Ledger {
       if now.is_active and not (old self).is_active(number) { @is_near_the_others(number) }
     }
   }
+
+  // Stations that are idle or have left slow no call, however many there are.
+  claim every pub method { cost.steps() <= 20 * (active_count(old @stations) + 1) }
+
+spec fn active_count(stations: Stations) -> Int { stations.values().count(it => it.is_active) }
 
 spec fn Ledger.is_active(self, number: StationNumber) -> Bool {
   @stations.get(number) is some(station) and station.is_active
