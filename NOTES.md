@@ -41,6 +41,8 @@ None.
 13. The airtimes in the report add up to all that was charged, whoever has left.
 14. At any weight, leaving and joining again with the same quantum wins no more air than going idle and
     coming back. The station keeps its weight, and still owes the deficit that it left with.
+15. Stations that are idle or have left don't slow a request, or another's going idle, becoming active
+    or leaving.
 
 ## Other rules
 - A deficit is a debt: a charge raises it, a top-up lowers it, and below zero it's credit.

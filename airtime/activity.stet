@@ -50,23 +50,28 @@ pub fn Ledger.set_active(edit self, number: StationNumber, is_active: Bool) fail
     every _, station in @stations { station.deficit_us >= 0 }
   }
 
-  station = @stations.get(number) else fail :unknown_station
+  at = @stations.position(number) else fail :unknown_station
+  station = @stations.value_at(at)
   if station.has_left { fail :unknown_station }
   if station.is_active == is_active { return }
 
-  rebase(edit @stations, @drift_us())
+  rebase(edit @stations, @active, @drift_us())
   @baseline_us = 0
 
   edit changed = @stations[number]
   changed.is_active = is_active
   if is_active {
     changed.deficit_us = Int(min(i128(changed.deficit_us), i128(@allowance_us)))
+    @active[number] = at
+  } else {
+    @active.swap_remove(number)
   }
 }
 
 // How far the active deficits move down when a station comes or goes.
 fn Ledger.drift_us(self) -> Int {
   claim result >= @baseline_us
+  claim cost.steps() <= 4 * @active.size + 4
 
   // It's enough to bring the lowest within the allowance.
   claim if (any _, it in @stations { it.is_active }) {
@@ -81,7 +86,7 @@ fn Ledger.drift_us(self) -> Int {
   }
 
   var least_us: Int? = none
-  for _, station in @stations {
+  for _, at in @active {
     invariant if least_us is some(least) {
       least > @baseline_us
         and any _, it in @stations { it.is_active and it.deficit_us - least == @allowance_us }
@@ -93,8 +98,7 @@ fn Ledger.drift_us(self) -> Int {
       }
     }
 
-    if not station.is_active { continue }
-    needed_us = i128(station.deficit_us) - @allowance_us
+    needed_us = i128(@stations.value_at(at).deficit_us) - @allowance_us
 
     // While charges are in turn, the first active station settles it.
     if needed_us <= @baseline_us { return @baseline_us }
@@ -112,7 +116,9 @@ spec fn has_room_to_rebase(stations: Stations, drift_us: Int) -> Bool {
   }
 }
 
-fn rebase(edit stations: Stations, drift_us: Int) {
+fn rebase(edit stations: Stations, active: Positions, drift_us: Int) {
+  proved require lists_the_active(active, stations)
+
   claim if has_room_to_rebase(old stations, drift_us) {
     succeeds and every number, was in old stations {
       stations.get(number) is some(now)
@@ -125,12 +131,25 @@ fn rebase(edit stations: Stations, drift_us: Int) {
 
   claim stations.keys() == (old stations).keys()
   claim sum_of_airtime(stations) == sum_of_airtime(old stations)
+  claim lists_the_active(active, stations) and active_count(stations) == active_count(old stations)
+  claim cost.steps() <= 4 * active.size + 4
 
-  if stations.any((_, it) => it.is_active and it.deficit_us.checked_sub(drift_us) is none) {
+  if active.any((_, at) => stations.value_at(at).deficit_us.checked_sub(drift_us) is none) {
     fail Refusal.deficit_overflow
   }
 
-  for _, edit station in stations {
-    if station.is_active { station.deficit_us -= drift_us }
+  for _, at in active {
+    invariant stations.keys() == (old stations).keys()
+    invariant lists_the_active(active, stations)
+    invariant sum_of_airtime(stations) == sum_of_airtime(old stations)
+    invariant active_count(stations) == active_count(old stations)
+    invariant every number, was in old stations {
+      stations.get(number) is some(now)
+        and now.deficit_us
+          == was.deficit_us - (if was.is_active and not _rest.has(number) { drift_us } else { 0 })
+        and now.differs_only_in_deficit(was)
+    }
+
+    stations.value_at(at).deficit_us -= drift_us
   }
 }

@@ -18,6 +18,10 @@ pub data Station {
 
 pub type Stations = Map<StationNumber, Station>
 
+// Each active station's position in `Stations`, so that a request needn't look at the others, or
+// hash any number. A station is never removed, so its position never changes.
+type Positions = Map<StationNumber, Int>
+
 const max_charges_in_turn = 64
 
 // A turn begins when a request names a station, and ends at the next request. This counts the
@@ -26,6 +30,7 @@ pub data Turn { station: StationNumber, charges: Int = 0, rises_us: u64 = 0 }
 
 pub type Ledger {
   pub readonly stations: Stations = Map(),
+  active: Positions = Map(),
   pub readonly total_airtime_us: u64 = 0,
 
   // The deficit that the last chosen station had when it was chosen. `set_active` resets it to
@@ -40,6 +45,7 @@ pub type Ledger {
   pub readonly turn: Turn? = none,
 }
   claim @total_airtime_us == sum_of_airtime(@stations)
+  claim lists_the_active(@active, @stations) and @active.size == active_count(@stations)
   claim @allowance_us >= 20_000
   claim every _, station in @stations { station.airtime_before_weight_us <= station.airtime_us }
 
@@ -108,6 +114,13 @@ pub type Ledger {
 
   // Stations that are idle or have left slow no call, however many there are.
   claim every pub method { cost.steps() <= 20 * (active_count(old @stations) + 1) }
+
+pub Ledger is Equal
+
+spec fn lists_the_active(active: Positions, stations: Stations) -> Bool {
+  (every number, at in active { stations.position(number) == at })
+    and every number, station in stations { station.is_active == active.has(number) }
+}
 
 spec fn active_count(stations: Stations) -> Int { stations.values().count(it => it.is_active) }
 

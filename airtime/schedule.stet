@@ -28,9 +28,9 @@ pub fn Ledger.choose_next(edit self) -> StationNumber? fails Refusal {
 
   claim @allowance_us == old @allowance_us
 
-  top_up(edit @stations)
+  top_up(edit @stations, @active)
   @turn = none
-  first = try first_in_line(@stations)
+  first = try first_in_line(@stations, @active)
   @baseline_us = @stations[first].deficit_us
   @turn = Turn { station: first }
   first
@@ -42,8 +42,9 @@ pub fn Ledger.has_unequal_quanta(self) -> Bool {
     a.is_active and any _, b in @stations { b.is_active and a.quantum_us != b.quantum_us }
   }
 
-  first = @stations.values().first_where(it => it.is_active) else return false
-  @stations.any((_, it) => it.is_active and it.quantum_us != first.quantum_us)
+  if @active.is_empty() { return false }
+  quantum_us = @stations.value_at(@active.value_at(0)).quantum_us
+  @active.any((_, at) => @stations.value_at(at).quantum_us != quantum_us)
 }
 
 spec fn has_room_for_top_up(stations: Stations) -> Bool {
@@ -78,7 +79,9 @@ spec fn is_right_choice(stations: Stations, choice: StationNumber?) -> Bool {
 
 fn Station.topped_up_deficit(self) -> i128 { i128(@deficit_us) - @quantum_us }
 
-fn top_up(edit stations: Stations) {
+fn top_up(edit stations: Stations, active: Positions) {
+  proved require lists_the_active(active, stations)
+
   claim if has_room_for_top_up(old stations) {
     succeeds and is_topped_up(old stations, stations)
   } else {
@@ -86,22 +89,40 @@ fn top_up(edit stations: Stations) {
   }
 
   claim sum_of_airtime(stations) == sum_of_airtime(old stations)
+  claim lists_the_active(active, stations) and active_count(stations) == active_count(old stations)
+  claim cost.steps() <= 4 * active.size + 4
 
   // Every station is checked before any is changed, so that a refusal leaves nobody topped up.
-  if stations.any((_, it) => it.is_active and it.topped_up_deficit() < Int.min_value()) {
+  if active.any((_, at) => stations.value_at(at).topped_up_deficit() < Int.min_value()) {
     fail Refusal.refill_overflow
   }
 
-  for _, edit station in stations {
-    if station.is_active { station.deficit_us = Int(station.topped_up_deficit()) }
+  for _, at in active {
+    invariant stations.keys() == (old stations).keys()
+    invariant lists_the_active(active, stations)
+    invariant sum_of_airtime(stations) == sum_of_airtime(old stations)
+    invariant active_count(stations) == active_count(old stations)
+    invariant every number, was in old stations {
+      stations.get(number) is some(now)
+        and now.deficit_us
+          == was.deficit_us
+            - (if was.is_active and not _rest.has(number) { was.quantum_us } else { 0 })
+        and now.differs_only_in_deficit(was)
+    }
+
+    edit station = stations.value_at(at)
+    station.deficit_us = Int(station.topped_up_deficit())
   }
 }
 
-fn first_in_line(stations: Stations) -> StationNumber? {
+fn first_in_line(stations: Stations, active: Positions) -> StationNumber? {
+  proved require lists_the_active(active, stations)
+
+  claim cost.steps() <= 4 * active.size + 4
   claim is_right_choice(stations, result)
 
   var first: (Int, StationNumber)? = none
-  for number, station in stations {
+  for number, at in active {
     invariant if first is some((deficit_us, chosen)) {
       stations.get(chosen) is some(it) and it.is_active and it.deficit_us == deficit_us
     }
@@ -112,8 +133,7 @@ fn first_in_line(stations: Stations) -> StationNumber? {
       }
     }
 
-    if not station.is_active { continue }
-    place = (station.deficit_us, number)
+    place = (stations.value_at(at).deficit_us, number)
     if first is some(best) and best < place { continue }
     first = place
   }
