@@ -13,6 +13,10 @@ pub type Replay {
 
   // The line of the first request that found active stations with different quanta.
   pub readonly unequal_quanta_line: Int? = none,
+
+  // Whether a station has become active since the last request. Nothing else can make the active
+  // stations' quanta unequal, so most requests needn't compare them.
+  has_arrival: Bool = false,
 }
 
 pub fn Replay.new() -> Replay { Replay {} }
@@ -21,7 +25,10 @@ pub fn Replay.apply(edit self, event: Event, line_number: Int) {
   match event {
     :add(number, quantum_us) => @ledger.add_station(number, quantum_us)
     :leave(number) => @ledger.leave(number)
-    :set_active(number, is_active) => @ledger.set_active(number, is_active)
+    :set_active(number, is_active) => {
+      @ledger.set_active(number, is_active)
+      if is_active { @has_arrival = true }
+    }
     :set_weight(number, weight) => {
       @ledger.set_weight(number, weight)
       @has_weights = true
@@ -29,9 +36,11 @@ pub fn Replay.apply(edit self, event: Event, line_number: Int) {
     :transmit(number, sent) => _ = @ledger.charge(number, sent)
     :ask_next => {
       @served.push(@ledger.choose_next())
-      if @unequal_quanta_line is none and @ledger.has_unequal_quanta() {
+      if @has_arrival and @unequal_quanta_line is none and @ledger.has_unequal_quanta() {
         @unequal_quanta_line = line_number
       }
+
+      @has_arrival = false
     }
   }
 }
