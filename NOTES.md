@@ -49,7 +49,10 @@ None.
 - When a station goes idle or becomes active, the active deficits move together, so that the last
   chosen deficit is at zero, or further as the allowance requires. They keep their gaps.
 - The allowance never shrinks. It only acts when a station goes idle or becomes active, so one that
-  stays active owes the others its whole gap, and can cut that by going idle and coming back.
+  stays active owes the others that stay active its whole gap, and can cut that by going idle and
+  coming back.
+- A station that goes idle gives up the air that it's owed. However far another was in debt to it,
+  it comes back within the allowance of the lowest active one, even after only a moment.
 - The allowance isn't weighted. One frame of 12,000 µs at weight 1 raises it to 1.2 s for every
   station, and at weight 1,000 even 20,000 µs of deficit is 200,000 µs of air.
 - A frame of zero bytes counts toward a turn's 64, and a `tx` counts once, whatever its retries.
@@ -57,9 +60,11 @@ None.
   turn is rounded up by itself.
 - A charge is weighted by the station's weight at that moment, even if it was chosen at another. A
   debt that was run up at a low weight is still owed after the weight is raised.
-- A quantum isn't a weight. One that's larger by 100 µs is worth 100 µs more air per request, and if
-  that's more than a transmission takes, the other station is never served. If it's less, the other
-  station can win air by going idle at the right times.
+- A quantum isn't a weight. One that's larger by 100 µs is worth 100 µs more weighted air per request.
+  The difference shuts the other station out once it passes the favored station's *weighted*
+  transmission, or its weighted turn if it sends batches. So at weight 300, with frames of 34 µs, a
+  quantum of 312 against 300 is enough. If it's less, the other station can win air by going idle at
+  the right times.
 - The warning of unequal quanta is printed once the whole log has been read, just before the report. So
   it's still printed if the report then can't be written.
 - A quantum has no limit. A huge one, such as 2^62, can leave every request and every change of

@@ -71,6 +71,16 @@ test "a station that's charged while idle owes the allowance when it comes back"
   expect serve(edit ledger, 243) == 1
 }
 
+test "a station that goes idle for a moment gives up the air that it's owed" {
+  (pauses, turns_in_a_row) = each((false, 1000), (true, 83))
+  var ledger = all_active([(1, 300), (2, 300)])
+  for _ in 0..1000 { _ = ledger.charge(1, lasting(243)) }
+  ledger.set_active(2, not pauses)
+  ledger.set_active(2, true)
+  for _ in 0..turns_in_a_row { expect serve(edit ledger, 243) == 2 }
+  expect serve(edit ledger, 243) == 1
+}
+
 test "a huge quantum can leave every request and every change of activity refused" {
   var ledger = all_active([(1, 1 << 62), (2, 300)])
   _ = ledger.charge(2, lasting(1000))

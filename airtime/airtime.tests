@@ -36,6 +36,15 @@ test "a quantum that's larger by more than a frame takes all of the air" {
   for _ in 0..1000 { expect serve(edit ledger, 243) == 2 }
 }
 
+// A frame of 34 µs at weight 300 is 11.3 µs of weighted air.
+test "with weights, it only has to be larger by more than a weighted frame" {
+  (quantum_us, is_shut_out) = each((311, false), (312, true))
+  var ledger = all_active([(1, u64(quantum_us)), (2, 300)])
+  ledger.set_weight(1, 300)
+  for _ in 0..1000 { _ = serve(edit ledger, 34) }
+  expect (ledger.stations[2].airtime_us == 0) == is_shut_out
+}
+
 // With only a few stations, random steps often name the same one.
 type Few = u64 where it < 4
 
