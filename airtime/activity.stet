@@ -134,6 +134,9 @@ fn rebase(edit stations: Stations, active: Positions, drift_us: Int) {
   claim lists_the_active(active, stations) and active_count(stations) == active_count(old stations)
   claim cost.steps() <= 4 * active.size + 4
 
+  // This is usual when many stations come or go between two requests.
+  if drift_us == 0 { return }
+
   if active.any((_, at) => stations.value_at(at).deficit_us.checked_sub(drift_us) is none) {
     fail Refusal.deficit_overflow
   }
