@@ -159,8 +159,8 @@ Of the library, for all inputs:
   counting every retry. It goes to that station alone, and the stations' airtimes add up to the total,
   whoever has left.
 - A deficit rises exactly as "Weights" says: never by less than zero, and always within 1 µs of the
-  charge × 100 / the weight. Only setting a new weight changes one, or restarts the rounding. That
-  moves no deficit, and setting the same weight changes nothing.
+  charge × 100 / the weight. Only `set_weight` changes a weight or restarts the rounding. It moves
+  no deficit, and setting the same weight changes nothing.
 - No counter wraps. A call is refused in just the cases in the table, with that name, and then
   changes nothing. No call panics.
 - A call's work is at most proportional to the number of active stations, however many are idle or have
@@ -175,7 +175,8 @@ Of the library, for all inputs:
 - At any weight, leaving and at once joining again with the same quantum ends in exactly the ledger
   that going idle would. That the two also agree after a longer absence is only tested.
 - Turns, the allowance, and what happens when a station goes idle or becomes active, are exactly as
-  above. Until its turn ends, a station owes all that it was charged in turn, whatever the quanta are.
+  above. Until its turn ends, a station owes all of that turn's rises that were in turn, whatever
+  the quanta are.
 - Whatever was charged before, in turn or not, a station that becomes active starts within the
   allowance of the lowest deficit among the other active stations, ahead or behind.
 
@@ -188,13 +189,13 @@ is the largest weighted airtime of any one turn's charges together, rounded up, 
 each turn, it's one transmission. Each charge includes its retries, and counts at the weight that its
 station had at the time. If that changes within a turn, each part is rounded up by itself.
 
-- **Air follows the weights.** From any moment when two stations have equal quanta and equal
-  deficits, and for as long as both stay active and keep their weights, the weighted airtimes that
-  they get are at most one weighted turn apart, plus 2 µs. The other stations' quanta,
-  weights and transmissions don't matter.
+- **Air follows the weights.** From any moment when two stations have equal quanta and equal deficits,
+  and for as long as both stay active and keep their weights, the weighted airtimes that they get are
+  at most one weighted turn apart, plus 2 µs. The other stations' quanta, weights and transmissions
+  don't matter.
 - **Coming back wins nothing.** If all quanta are equal, then while a station stays active, no other
-  gains more weighted airtime on it than two weighted turns, plus 2 µs, however often that
-  one goes idle or leaves, and comes back. Neither of the two may change its weight meanwhile.
+  gains more weighted airtime on it than two weighted turns, plus 2 µs, however often that one goes
+  idle or leaves, and comes back. Neither of the two may change its weight meanwhile.
 - **Nothing is forgiven.** If all quanta are equal, the allowance takes no debt off any station,
   whatever the weights are and however they change. Nor does leaving or joining again.
 - **Nobody is shut out.** If all quanta are equal and every weight is always 100, then while an active
@@ -225,8 +226,8 @@ percent, with a half going up, and is never over 100%, and that its own indexes 
 
 The rest of the command: reading the log, feeding the ledger, when it warns, which weights a target is
 a share of, and which numbers are printed and how, including that every station that has left gets its
-row. Its whole output and exit code are compared with a separate model's (src/model.tests), on drawn logs and
-on damaged copies of the demo. The demo is also tried with drawn mixes of line endings. test/run.sh
-runs the built command with 2,007 stations, with and without weights, with each leaving after every
-frame, and with 250,000 frames out of turn. test/crowd.sh times it with 20 active stations, alone and
-beside 19,980 that are idle or have left.
+row. Its whole output and exit code are compared with a separate model's (src/model.tests), on drawn
+logs and on damaged copies of the demo. The demo is also tried with drawn mixes of line endings.
+test/run.sh runs the built command with 2,007 stations, with and without weights, with each leaving
+after every frame, and with 250,000 frames out of turn. test/crowd.sh times it with 20 active
+stations, alone and beside 19,980 that are idle or have left.

@@ -60,7 +60,7 @@ pub type Ledger {
     if station.is_active { station.deficit_us >= @baseline_us }
   }
 
-  // A station owes all that it has been charged in its current turn, whatever the quanta are and
+  // A station still owes all of the rises in its current turn, whatever the quanta are and
   // however it comes and goes.
   claim if @turn is some(turn) {
     0 <= turn.charges <= 64

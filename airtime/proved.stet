@@ -43,7 +43,7 @@ fn AccessPoint.take_step(edit self, step: Step) -> i128 {
   claim if (old self).agrees_on_turn() { @agrees_on_turn() } by { cases step }
   claim result >= 0 and every number: StationNumber { 0 <= @risen(number) <= result }
   claim if step is not :ask { @turn?.station == (old @turn)?.station }
-  claim if step is not :send(_) { @turn?.rises_us == (old @turn)?.rises_us or step is :ask }
+  claim if step is not :ask | :send(_) { @turn?.rises_us == (old @turn)?.rises_us }
   claim every number: StationNumber {
     if step.keeps_weight(number, weight_of(old @ledger, number)) {
       has_same_weight(old @ledger, @ledger, number)
@@ -252,9 +252,8 @@ fn AccessPoint.take_close_step(
 
 // Air follows the weights. Take any ledger, and two stations that have equal quanta and equal
 // deficits. While both stay active and keep their weights, their weighted gains are never further
-// apart than the longest weighted turn that either has, plus 2 µs. The other stations may
-// have any quanta and weights, and may come and go. `turn` is the station, if any, whose turn is
-// under way.
+// apart than the longest weighted turn that either has, plus 2 µs. The other stations may have any
+// quanta and weights, and may come and go. `turn` is the station, if any, whose turn is under way.
 pub fn air_follows_the_weights(
   start: Ledger,
   steps: [Step],
@@ -405,9 +404,9 @@ pub fn nothing_in_turn_is_forgiven(history: [Step], change: Step, quantum_us: u6
 
 // Nobody wins air by going idle or leaving, and coming back. Give a new ledger any history, and
 // then any more steps, with equal quanta throughout. If `stayer` is active for all of those steps,
-// and neither it nor `other` changes weight in them, then `other` gains at most two weighted
-// turns on it, plus 2 µs, however often any station comes and goes. The history's
-// turns count too, since the stayer may still owe one.
+// and neither it nor `other` changes weight in them, then `other` gains at most two weighted turns
+// on it, plus 2 µs, however often any station comes and goes. The history's turns count too, since
+// the stayer may still owe one.
 pub fn coming_back_wins_no_weighted_air(
   history: [Step],
   steps: [Step],
@@ -477,8 +476,8 @@ spec fn is_unweighted(ledger: Ledger) -> Bool {
 }
 
 // Where every weight is always 100, nothing is rounded, and the last law needs no 2 µs: no station
-// gains more than two turns on the stayer, however often that station or any other comes
-// and goes. The stayer may itself have just come back, as the last step of the history.
+// gains more than two turns on the stayer, however often that station or any other comes and goes.
+// The stayer may itself have just come back, as the last step of the history.
 pub fn coming_back_wins_no_air(
   history: [Step],
   steps: [Step],
@@ -496,8 +495,7 @@ pub fn coming_back_wins_no_air(
     }
   }
 
-  // The second turn is the debt that the stayer started with. If they start level, it's
-  // one.
+  // The second turn is the debt that the stayer started with. If they start level, it's one.
   claim if stays_active(result.before, steps, stayer) {
     every other: StationNumber {
       gain(result.before, result.after, other)
