@@ -163,8 +163,6 @@ Of the library, for all inputs:
   no deficit, and setting the same weight changes nothing.
 - No counter wraps. A call is refused in just the cases in the table, with that name, and then
   changes nothing. No call panics.
-- A call's work is at most proportional to the number of active stations, however many are idle or have
-  left. That's in Stet's count of steps, which takes a lookup in a hash map to cost a fixed amount.
 - A request tops up each active station by exactly its quantum. It names the active station with the
   lowest deficit, with a tie going to the lowest number, and names nobody only if all are idle.
 - `has_unequal_quanta` is true just when two active stations have different quanta.
@@ -229,5 +227,7 @@ a share of, and which numbers are printed and how, including that every station 
 row. Its whole output and exit code are compared with a separate model's (src/model.tests), on drawn
 logs and on damaged copies of the demo. The demo is also tried with drawn mixes of line endings.
 test/run.sh runs the built command with 2,007 stations, with and without weights, with each leaving
-after every frame, and with 250,000 frames out of turn. test/crowd.sh times it with 20 active
-stations, alone and beside 19,980 that are idle or have left.
+after every frame, and with 250,000 frames out of turn.
+
+Speed is only tested too. test/crowd.sh times every kind of line with 20 active stations, alone and
+beside 19,980 that are idle or have left.

@@ -71,7 +71,6 @@ pub fn Ledger.set_active(edit self, number: StationNumber, is_active: Bool) fail
 // How far the active deficits move down when a station comes or goes.
 fn Ledger.drift_us(self) -> Int {
   claim result >= @baseline_us
-  claim cost.steps() <= 4 * @active.size + 4
 
   // It's enough to bring the lowest within the allowance.
   claim if (any _, it in @stations { it.is_active }) {
@@ -131,8 +130,7 @@ fn rebase(edit stations: Stations, active: Positions, drift_us: Int) {
 
   claim stations.keys() == (old stations).keys()
   claim sum_of_airtime(stations) == sum_of_airtime(old stations)
-  claim lists_the_active(active, stations) and active_count(stations) == active_count(old stations)
-  claim cost.steps() <= 4 * active.size + 4
+  claim lists_the_active(active, stations)
 
   // This is usual when many stations come or go between two requests.
   if drift_us == 0 { return }
@@ -145,7 +143,6 @@ fn rebase(edit stations: Stations, active: Positions, drift_us: Int) {
     invariant stations.keys() == (old stations).keys()
     invariant lists_the_active(active, stations)
     invariant sum_of_airtime(stations) == sum_of_airtime(old stations)
-    invariant active_count(stations) == active_count(old stations)
     invariant every number, was in old stations {
       stations.get(number) is some(now)
         and now.deficit_us

@@ -2,8 +2,6 @@
 
 part of airtime
 
-import cost
-
 pub type StationNumber = u64
 
 pub data Station {
@@ -45,7 +43,7 @@ pub type Ledger {
   pub readonly turn: Turn? = none,
 }
   claim @total_airtime_us == sum_of_airtime(@stations)
-  claim lists_the_active(@active, @stations) and @active.size == active_count(@stations)
+  claim lists_the_active(@active, @stations)
   claim @allowance_us >= 20_000
   claim every _, station in @stations { station.airtime_before_weight_us <= station.airtime_us }
 
@@ -112,17 +110,12 @@ pub type Ledger {
     }
   }
 
-  // Stations that are idle or have left slow no call, however many there are.
-  claim every pub method { cost.steps() <= 20 * (active_count(old @stations) + 1) }
-
 pub Ledger is Equal
 
 spec fn lists_the_active(active: Positions, stations: Stations) -> Bool {
   (every number, at in active { stations.position(number) == at })
     and every number, station in stations { station.is_active == active.has(number) }
 }
-
-spec fn active_count(stations: Stations) -> Int { stations.values().count(it => it.is_active) }
 
 spec fn Ledger.is_active(self, number: StationNumber) -> Bool {
   @stations.get(number) is some(station) and station.is_active

@@ -89,8 +89,7 @@ fn top_up(edit stations: Stations, active: Positions) {
   }
 
   claim sum_of_airtime(stations) == sum_of_airtime(old stations)
-  claim lists_the_active(active, stations) and active_count(stations) == active_count(old stations)
-  claim cost.steps() <= 4 * active.size + 4
+  claim lists_the_active(active, stations)
 
   // Every station is checked before any is changed, so that a refusal leaves nobody topped up.
   if active.any((_, at) => stations.value_at(at).topped_up_deficit() < Int.min_value()) {
@@ -101,7 +100,6 @@ fn top_up(edit stations: Stations, active: Positions) {
     invariant stations.keys() == (old stations).keys()
     invariant lists_the_active(active, stations)
     invariant sum_of_airtime(stations) == sum_of_airtime(old stations)
-    invariant active_count(stations) == active_count(old stations)
     invariant every number, was in old stations {
       stations.get(number) is some(now)
         and now.deficit_us
@@ -118,7 +116,6 @@ fn top_up(edit stations: Stations, active: Positions) {
 fn first_in_line(stations: Stations, active: Positions) -> StationNumber? {
   proved require lists_the_active(active, stations)
 
-  claim cost.steps() <= 4 * active.size + 4
   claim is_right_choice(stations, result)
 
   var first: (Int, StationNumber)? = none

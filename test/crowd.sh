@@ -3,8 +3,8 @@
 # folder.
 set -eu
 
-# A million requests and frames among 20 active stations, which often go idle or leave, and come
-# back. Before them come this many others, which end up idle or gone.
+# A million requests and frames among 20 active stations, which often go idle, leave, come back and
+# change weight. Before them come this many others, which end up idle or gone.
 write_log() {
   awk -v others="$1" -v ending="$2" 'BEGIN {
     for (n = 21; n <= 20 + others; n++) print "station", n, 300 "\nactive", n "\n" ending, n
@@ -14,6 +14,7 @@ write_log() {
       print "next\ntx", n, 54000000, 1500, 0, 20
       if (i % 7 == 0) print "idle", n "\nactive", n
       if (i % 7 == 3) print "leave", n "\nstation", n, 300 "\nactive", n
+      if (i % 7 == 5) print "weight", n, 200 "\nweight", n, 100
     }
   }' > log
 }
