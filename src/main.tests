@@ -44,6 +44,39 @@ test "stations are listed by number, and a request with nobody active is a dash"
   })
 }
 
+test "a file in a folder, with a byte-order mark, CR LF, comments and no last line break"
+    with scenarios {
+  log = "\u{feff}# Two laptops\r\nstation 10 300\r\nstation 9 300  # slow\r\n\r\n"
+    + "\tactive 10\r\nactive 9\r\nnext\r\ntx 9 6000000 1500 1 20\r\n"
+    + "next\r\ntx 10 54000000 1500 2 20\r\nnext"
+  stdout = """
+    station  airtime_us   share  deficit_us
+          9        4040  84.71%        3140
+         10         729  15.29%        -171
+
+    served: 9 10 10
+
+    """
+  scenarios.run(main, autostart: false, files: [("logs/laptops.log", log)], () => {
+    expect run_command("logs/laptops.log") == CommandResult { stdout }
+  })
+}
+
+test "shares are rounded one by one, so they can add up to more than 100%" with scenarios {
+  stdout = """
+    station  airtime_us    share  deficit_us
+          1           1    0.01%           1
+          2       19999  100.00%       19999
+
+    served: -
+
+    """
+  input = "{two_stations}{frames(1, [1])}{frames(2, [19_999])}next\n"
+  with_tool(() => {
+    expect run_command("-", input: input) == CommandResult { stdout }
+  })
+}
+
 test "an empty log" with scenarios {
   stdout = "station  airtime_us  share  deficit_us\n\nserved:\n"
   with_tool(() => {
@@ -55,6 +88,10 @@ test "a line that can't be read stops the replay" with scenarios {
   with_tool(() => {
     expect run_command("", input: "# one\n\nidle\nnext\n")
       == stopped_with("line 3: expected idle NUMBER")
+    expect run_command(
+      "",
+      input: "# A capture that was cut\n\nstation 1 300\ntx 1 54000000 1500 0\n",
+    ) == stopped_with("line 4: expected tx NUMBER BITS_PER_SECOND FRAME_BYTES RETRIES PREAMBLE_US")
   })
 }
 
@@ -85,6 +122,30 @@ test "each refusal stops the replay, and is named" with scenarios {
   with_tool(() => {
     expect run_command("", input: "station 1 {most}\nactive 1\ntx 1 1 0 0 1\n{line}\n")
       == stopped_with("line 4: {refusal.name}: {refusal.message}")
+  })
+}
+
+test "a rate of zero is refused even for an empty frame" with scenarios {
+  with_tool(() => {
+    expect run_command("", input: "station 1 300\ntx 1 0 0 0 20\n")
+      == stopped_with("line 2: {airtime.Refusal.zero_rate}")
+  })
+}
+
+test "a high weight makes no more room for a charge or for the airtime" with scenarios {
+  opening = "station 1 300\nweight 1 1000\n"
+  with_tool(() => {
+    expect run_command("", input: "{opening}tx 1 8000000 9223372036854775808 1 0\n")
+      == stopped_with("line 3: {airtime.Refusal.charge_overflow}")
+    expect run_command("", input: "{opening}{frames(1, [u64.max_value(), 1])}")
+      == stopped_with("line 4: {airtime.Refusal.airtime_overflow}")
+  })
+}
+
+test "a quantum of 2^62 leaves room for two requests" with scenarios {
+  with_tool(() => {
+    expect run_command("", input: "station 1 {huge}\nactive 1\nnext\nnext\nnext\n")
+      == stopped_with("line 5: {airtime.Refusal.refill_overflow}")
   })
 }
 
@@ -544,8 +605,9 @@ test "the first request that finds unequal quanta gets a warning, and the same r
 
 test "a missing log, and help" with scenarios {
   with_tool(() => {
-    expect run_command("x")
-      == CommandResult { exit_code: 2, stderr: "airtime: \"x\": no such file or folder\n" }
+    name = each("x", "missing.log")
+    expect run_command(name)
+      == CommandResult { exit_code: 2, stderr: "airtime: \"{name}\": no such file or folder\n" }
     help = run_command("--help").stdout
     expect help.contains("station NUMBER QUANTUM_US") and help.contains("weight NUMBER WEIGHT")
     expect help.contains("leave NUMBER")
