@@ -28,11 +28,11 @@ type Batch {
 // An access point that does as its ledger says: each request gives the chosen station a turn, which
 // is good for 64 transmissions until the next request. Anything may happen in between, so a station
 // can go idle, change weight or reconnect between two frames, or not use its turn at all.
-type AccessPoint { ledger: Ledger, turn: Batch? }
-  claim if @turn is some(turn) { turn.fits(@ledger) }
+type AccessPoint { ledger: Ledger, batch: Batch? }
+  claim if @batch is some(batch) { batch.fits(@ledger) }
 
 fn AccessPoint.new(take ledger: Ledger, chosen: StationNumber? = none) -> AccessPoint {
-  AccessPoint { ledger, turn: new_batch(chosen) }
+  AccessPoint { ledger, batch: new_batch(chosen) }
 }
 
 fn new_batch(chosen: StationNumber?) -> Batch? { Batch { station: try chosen } }
@@ -42,8 +42,8 @@ fn new_batch(chosen: StationNumber?) -> Batch? { Batch { station: try chosen } }
 fn AccessPoint.take_step(edit self, step: Step) -> i128 {
   claim if (old self).agrees_on_turn() { @agrees_on_turn() } by { cases step }
   claim result >= 0 and every number: StationNumber { 0 <= @risen(number) <= result }
-  claim if step is not :ask { @turn?.station == (old @turn)?.station }
-  claim if step is not :ask | :send(_) { @turn?.rises_us == (old @turn)?.rises_us }
+  claim if step is not :ask { @batch?.station == (old @batch)?.station }
+  claim if step is not :ask | :send(_) { @batch?.rises_us == (old @batch)?.rises_us }
   claim every number: StationNumber {
     if step.keeps_weight(number, weight_of(old @ledger, number)) {
       has_same_weight(old @ledger, @ledger, number)
@@ -60,19 +60,19 @@ fn AccessPoint.take_step(edit self, step: Step) -> i128 {
       :set_weight(number, weight) => {
         is_change = weight != weight_of(@ledger, number)
         @ledger.set_weight(number, weight)
-        if is_change and edit @turn is some(turn) and turn.station == number {
-          turn.earlier_parts_us = turn.weighted_us
-          turn.this_part_us = 0
+        if is_change and edit @batch is some(batch) and batch.station == number {
+          batch.earlier_parts_us = batch.weighted_us
+          batch.this_part_us = 0
         }
       }
-      :ask => @turn = new_batch(@ledger.choose_next())
-      :send(frame) => if edit @turn is some(turn) and turn.frames < 64 {
-        turn.send(edit @ledger, frame)
+      :ask => @batch = new_batch(@ledger.choose_next())
+      :send(frame) => if edit @batch is some(batch) and batch.frames < 64 {
+        batch.send(edit @ledger, frame)
       }
     }
   } catch _ {}
 
-  @turn?.weighted_us else 0
+  @batch?.weighted_us else 0
 }
 
 fn Batch.send(edit self, edit ledger: Ledger, frame: Transmission) {
@@ -119,13 +119,14 @@ proof fn rises_are_at_most_rounded_up(sender: Station, last_us: Int) {
     <= (last_us * 100 + sender.weight - 1) / sender.weight
 }
 
-spec fn account(ledger: Ledger, number: StationNumber) -> Station {
-  ledger.stations.get(number) else Station { quantum_us: 0 }
+// A station's account, or the one that it will start with if it hasn't been added yet.
+fn account(ledger: Ledger, number: StationNumber) -> Station {
+  ledger.stations.get(number) else Station { quantum_us: 0, weight: 100 }
 }
 
 // Whether the ledger has counted the same turn.
 spec fn AccessPoint.agrees_on_turn(self) -> Bool {
-  batch = @turn else return true
+  batch = @batch else return true
   @ledger.turn is some(turn)
     and turn.station == batch.station
     and turn.charges == batch.frames
@@ -133,18 +134,15 @@ spec fn AccessPoint.agrees_on_turn(self) -> Bool {
 }
 
 spec fn AccessPoint.risen(self, number: StationNumber) -> Int {
-  if @turn is some(turn) and turn.station == number { turn.rises_us } else { 0 }
+  if @batch is some(batch) and batch.station == number { batch.rises_us } else { 0 }
 }
 
-fn AccessPoint.is_serving(self, number: StationNumber) -> Bool { @turn?.station == number }
+fn AccessPoint.is_serving(self, number: StationNumber) -> Bool { @batch?.station == number }
 
-// A station that hasn't been added yet will start at 100.
-fn weight_of(ledger: Ledger, number: StationNumber) -> Weight {
-  if ledger.stations.get(number) is some(station) { station.weight } else { 100 }
-}
+fn weight_of(ledger: Ledger, number: StationNumber) -> Weight { account(ledger, number).weight }
 
 spec fn is_active(ledger: Ledger, number: StationNumber) -> Bool {
-  ledger.stations.get(number) is some(station) and station.is_active
+  account(ledger, number).is_active
 }
 
 spec fn Step.keeps_active(self, number: StationNumber) -> Bool {
@@ -155,13 +153,9 @@ spec fn stays_active(ledger: Ledger, steps: [Step], number: StationNumber) -> Bo
   is_active(ledger, number) and every step in steps { step.keeps_active(number) }
 }
 
-spec fn airtime(ledger: Ledger, number: StationNumber) -> Int {
-  if ledger.stations.get(number) is some(station) { station.airtime_us } else { 0 }
-}
-
 // The air that a station had between two states of a ledger.
 spec fn gain(before: Ledger, after: Ledger, number: StationNumber) -> Int {
-  airtime(after, number) - airtime(before, number)
+  account(after, number).airtime_us - account(before, number).airtime_us
 }
 
 // Setting the same weight again isn't a change, and nor is a call that's refused.
@@ -173,22 +167,14 @@ spec fn keeps_weight(ledger: Ledger, steps: [Step], number: StationNumber) -> Bo
   every step in steps { step.keeps_weight(number, weight_of(ledger, number)) }
 }
 
-spec fn airtime_before_weight(ledger: Ledger, number: StationNumber) -> Int {
-  if ledger.stations.get(number) is some(station) { station.airtime_before_weight_us } else { 0 }
-}
-
 spec fn has_same_weight(before: Ledger, after: Ledger, number: StationNumber) -> Bool {
-  weight_of(after, number) == weight_of(before, number)
-    and airtime_before_weight(after, number) == airtime_before_weight(before, number)
-}
-
-spec fn rises_so_far(ledger: Ledger, number: StationNumber) -> Int {
-  if ledger.stations.get(number) is some(station) { station.rises_after(0) } else { 0 }
+  (was, now) = (account(before, number), account(after, number))
+  now.weight == was.weight and now.airtime_before_weight_us == was.airtime_before_weight_us
 }
 
 // How far charges raised a station's deficit between two states, if its weight didn't change.
 spec fn rises(before: Ledger, after: Ledger, number: StationNumber) -> Int {
-  rises_so_far(after, number) - rises_so_far(before, number)
+  account(after, number).rises_after(0) - account(before, number).rises_after(0)
 }
 
 // Two states of a ledger. `longest_us` is the longest weighted turn that a law counts.
@@ -253,13 +239,14 @@ fn AccessPoint.take_close_step(
 // Air follows the weights. Take any ledger, and two stations that have equal quanta and equal
 // deficits. While both stay active and keep their weights, their weighted gains are never further
 // apart than the longest weighted turn that either has, plus 2 µs. The other stations may have any
-// quanta and weights, and may come and go. `turn` is the station, if any, whose turn is under way.
+// quanta and weights, and may come and go. `chosen` is the station, if any, whose turn is under
+// way.
 pub fn air_follows_the_weights(
   start: Ledger,
   steps: [Step],
   a: StationNumber,
   b: StationNumber,
-  turn: StationNumber? = none,
+  chosen: StationNumber? = none,
 ) -> Stretch {
   proved require stays_active(start, steps, a) and stays_active(start, steps, b)
   proved require keeps_weight(start, steps, a) and keeps_weight(start, steps, b)
@@ -273,7 +260,7 @@ pub fn air_follows_the_weights(
   claim has_same_weight(start, result.after, a) and has_same_weight(start, result.after, b)
   claim (rises(start, result.after, a) - rises(start, result.after, b)).abs() <= result.longest_us
 
-  var point = AccessPoint.new(start, turn), longest_us: i128 = 0
+  var point = AccessPoint.new(start, chosen), longest_us: i128 = 0
   for step in steps {
     invariant has_same_weight(start, point.ledger, a) and has_same_weight(start, point.ledger, b)
     invariant point.keeps_close(a, b, longest_us)
@@ -296,7 +283,7 @@ pub fn equal_quanta_give_equal_airtime(
   steps: [Step],
   a: StationNumber,
   b: StationNumber,
-  turn: StationNumber? = none,
+  chosen: StationNumber? = none,
 ) -> Stretch {
   proved require stays_active(start, steps, a) and stays_active(start, steps, b)
   proved require start.stations[a].quantum_us == start.stations[b].quantum_us
@@ -306,7 +293,7 @@ pub fn equal_quanta_give_equal_airtime(
 
   claim (gain(start, result.after, a) - gain(start, result.after, b)).abs() <= result.longest_us
 
-  air_follows_the_weights(start, steps, a, b, turn)
+  air_follows_the_weights(start, steps, a, b, chosen)
 }
 
 spec fn Step.has_quantum(self, quantum_us: u64) -> Bool {
@@ -317,7 +304,7 @@ spec fn Step.is_coming_or_going(self) -> Bool { self is :add(_, _) | :leave(_) |
 
 // How far a station is behind the front of the line, or would be if it came back owing it all.
 spec fn debt(ledger: Ledger, number: StationNumber) -> Int {
-  station = ledger.stations.get(number) else return 0
+  station = account(ledger, number)
   station.deficit_us - if station.is_active { ledger.baseline_us } else { 0 }
 }
 
@@ -331,7 +318,7 @@ spec fn paid_off(before: Ledger, after: Ledger, number: StationNumber) -> Int {
 spec fn AccessPoint.is_in_order(self, quantum_us: u64, longest_us: Int) -> Bool {
   longest_us >= 0
     and @agrees_on_turn()
-    and (if @turn is some(turn) { debt(@ledger, turn.station) == turn.rises_us })
+    and (if @batch is some(batch) { debt(@ledger, batch.station) == batch.rises_us })
     and every number, station in @ledger.stations {
       station.quantum_us == quantum_us
         and debt(@ledger, number) <= longest_us
@@ -465,13 +452,13 @@ pub fn reconnecting_is_going_idle(start: Ledger, number: StationNumber) -> (Ledg
   (idle, reconnected)
 }
 
-spec fn Step.is_even(self, quantum_us: u64) -> Bool {
-  @has_quantum(quantum_us) and if self is :set_weight(_, weight) { weight == 100 }
+spec fn Step.keeps_weights_at_100(self) -> Bool {
+  if self is :set_weight(_, weight) { weight == 100 } else { true }
 }
 
 spec fn is_unweighted(ledger: Ledger) -> Bool {
   every number: StationNumber {
-    weight_of(ledger, number) == 100 and airtime_before_weight(ledger, number) == 0
+    weight_of(ledger, number) == 100 and account(ledger, number).airtime_before_weight_us == 0
   }
 }
 
@@ -484,8 +471,13 @@ pub fn coming_back_wins_no_air(
   stayer: StationNumber,
   quantum_us: u64,
 ) -> Stretch {
-  proved require every step in history { step.is_even(quantum_us) }
-  proved require every step in steps { step.is_even(quantum_us) }
+  proved require every step in history {
+    step.has_quantum(quantum_us) and step.keeps_weights_at_100()
+  }
+
+  proved require every step in steps {
+    step.has_quantum(quantum_us) and step.keeps_weights_at_100()
+  }
 
   spec stayers_gain = gain(result.before, result.after, stayer)
 
@@ -538,8 +530,13 @@ pub fn no_wait_is_long(
   waiting: StationNumber,
   quantum_us: u64,
 ) -> Stretch {
-  proved require every step in history { step.is_even(quantum_us) }
-  proved require every step in steps { step.is_even(quantum_us) }
+  proved require every step in history {
+    step.has_quantum(quantum_us) and step.keeps_weights_at_100()
+  }
+
+  proved require every step in steps {
+    step.has_quantum(quantum_us) and step.keeps_weights_at_100()
+  }
 
   claim if stays_active(result.before, steps, waiting)
       and gain(result.before, result.after, waiting) == 0 {

@@ -33,10 +33,10 @@ test "stations that start level but not at zero can get one whole transmission a
 test "the law of equal quanta covers a station that comes back during another's turn" {
   var start = all_active([(1, 300)])
   start.add_station(2, 300)
-  turn = start.choose_next()
+  chosen = start.choose_next()
   start.set_active(2, true)
   steps = [Step.send(lasting(900))] + turns([400, 400])
-  expect airtimes(equal_quanta_give_equal_airtime(start, steps, 1, 2, turn).after) == [900, 800]
+  expect airtimes(equal_quanta_give_equal_airtime(start, steps, 1, 2, chosen).after) == [900, 800]
 }
 
 test "a run carries on after a refusal, and while another station comes and goes" {
