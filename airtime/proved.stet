@@ -368,6 +368,69 @@ fn AccessPoint.take_fair_step(edit self, step: Step, quantum_us: u64, longest_us
   max(longest_us, weighted_us)
 }
 
+// Takes and returns the longest weighted turn so far, as `take_fair_step` does.
+fn AccessPoint.take_fair_steps(
+  edit self,
+  steps: [Step],
+  quantum_us: u64,
+  longest_us: i128,
+) -> i128 {
+  proved require @is_in_order(quantum_us, longest_us)
+  proved require every step in steps { step.has_quantum(quantum_us) }
+
+  claim result >= longest_us and @is_in_order(quantum_us, result)
+  claim follows_fairly(old @ledger, steps, @ledger)
+
+  var longest_so_far_us = longest_us
+  for step in steps {
+    invariant longest_so_far_us >= longest_us and @is_in_order(quantum_us, longest_so_far_us)
+    invariant follows_fairly(old @ledger, steps, @ledger)
+
+    longest_so_far_us = @take_fair_step(step, quantum_us, longest_so_far_us)
+  }
+
+  longest_so_far_us
+}
+
+// What holds at any point in these steps, among the stations whose weights they don't change. Each
+// still has its weight, and none has had more debt paid off than one that stays active.
+spec fn follows_fairly(before: Ledger, steps: [Step], now: Ledger) -> Bool {
+  (every number: StationNumber {
+    if keeps_weight(before, steps, number) { has_same_weight(before, now, number) }
+  })
+    and every stayer: StationNumber {
+      if stays_active(before, steps, stayer) and keeps_weight(before, steps, stayer) {
+        is_active(now, stayer) and every other: StationNumber {
+          if keeps_weight(before, steps, other) {
+            paid_off(before, now, other) <= paid_off(before, now, stayer)
+          }
+        }
+      }
+    }
+}
+
+// Gives a new ledger a history and then more steps, and returns the stretch that those steps cover.
+fn run_after(history: [Step], steps: [Step], quantum_us: u64) -> Stretch {
+  proved require every step in history { step.has_quantum(quantum_us) }
+  proved require every step in steps { step.has_quantum(quantum_us) }
+
+  claim result.longest_us >= 0 and every number: StationNumber {
+    debt(result.before, number) <= result.longest_us
+      and debt(result.after, number) <= result.longest_us
+  }
+
+  claim follows_fairly(result.before, steps, result.after)
+  claim if (every step in history { step.keeps_weights_at_100() }) {
+    every number: StationNumber { weight_of(result.before, number) == 100 }
+  }
+
+  var point = AccessPoint.new(Ledger.new())
+  earlier_us = point.take_fair_steps(history, quantum_us, 0)
+  before = copy point.ledger
+  longest_us = point.take_fair_steps(steps, quantum_us, earlier_us)
+  Stretch { before, after: point.ledger, longest_us }
+}
+
 // The allowance forgives nothing that was charged in turn. Give a new ledger any history with equal
 // quanta, and any weights. If a station then goes idle, becomes active, leaves or joins, every
 // station owes just what it did.
@@ -377,13 +440,8 @@ pub fn nothing_in_turn_is_forgiven(history: [Step], change: Step, quantum_us: u6
 
   claim every other: StationNumber { debt(result.after, other) == debt(result.before, other) }
 
-  var point = AccessPoint.new(Ledger.new()), longest_us: i128 = 0
-  for step in history {
-    invariant point.is_in_order(quantum_us, longest_us)
-
-    longest_us = point.take_fair_step(step, quantum_us, longest_us)
-  }
-
+  var point = AccessPoint.new(Ledger.new())
+  longest_us = point.take_fair_steps(history, quantum_us, 0)
   before = copy point.ledger
   _ = point.take_fair_step(change, quantum_us, longest_us)
   Stretch { before, after: point.ledger }
@@ -410,30 +468,8 @@ pub fn coming_back_wins_no_weighted_air(
     result.leads_by_at_most(other, stayer, 2 * result.longest_us + 2)
   }
 
-  var point = AccessPoint.new(Ledger.new()), longest_us: i128 = 0
-  for step in history {
-    invariant point.is_in_order(quantum_us, longest_us)
-
-    longest_us = point.take_fair_step(step, quantum_us, longest_us)
-  }
-
-  before = copy point.ledger
-  for step in steps {
-    invariant point.is_in_order(quantum_us, longest_us) and debt(before, stayer) <= longest_us
-    invariant if stays_active(before, steps, stayer)
-        and keeps_weight(before, steps, stayer)
-        and keeps_weight(before, steps, other) {
-      is_active(point.ledger, stayer)
-        and has_same_weight(before, point.ledger, stayer)
-        and has_same_weight(before, point.ledger, other)
-        and paid_off(before, point.ledger, other) <= paid_off(before, point.ledger, stayer)
-    }
-
-    longest_us = point.take_fair_step(step, quantum_us, longest_us)
-  }
-
-  stretch = Stretch { before, after: point.ledger, longest_us }
-  proof rounding_costs_2_us(stretch, other, stayer, 2 * longest_us)
+  stretch = run_after(history, steps, quantum_us)
+  proof rounding_costs_2_us(stretch, other, stayer, 2 * stretch.longest_us)
   stretch
 }
 
@@ -454,12 +490,6 @@ pub fn reconnecting_is_going_idle(start: Ledger, number: StationNumber) -> (Ledg
 
 spec fn Step.keeps_weights_at_100(self) -> Bool {
   if self is :set_weight(_, weight) { weight == 100 } else { true }
-}
-
-spec fn is_unweighted(ledger: Ledger) -> Bool {
-  every number: StationNumber {
-    weight_of(ledger, number) == 100 and account(ledger, number).airtime_before_weight_us == 0
-  }
 }
 
 // Where every weight is always 100, nothing is rounded, and the last law needs no 2 µs: no station
@@ -498,27 +528,7 @@ pub fn coming_back_wins_no_air(
     }
   }
 
-  var point = AccessPoint.new(Ledger.new()), longest_us: i128 = 0
-  for step in history {
-    invariant point.is_in_order(quantum_us, longest_us) and is_unweighted(point.ledger)
-
-    longest_us = point.take_fair_step(step, quantum_us, longest_us)
-  }
-
-  before = copy point.ledger
-  for step in steps {
-    invariant point.is_in_order(quantum_us, longest_us) and is_unweighted(point.ledger)
-    invariant debt(before, stayer) <= longest_us
-    invariant if stays_active(before, steps, stayer) {
-      is_active(point.ledger, stayer) and every other: StationNumber {
-        paid_off(before, point.ledger, other) <= paid_off(before, point.ledger, stayer)
-      }
-    }
-
-    longest_us = point.take_fair_step(step, quantum_us, longest_us)
-  }
-
-  Stretch { before, after: point.ledger, longest_us }
+  run_after(history, steps, quantum_us)
 }
 
 // Nobody is shut out, where every weight is always 100. For as long as a station is active and gets
