@@ -20,12 +20,6 @@ pub type Stations = Map<StationNumber, Station>
 // hash any number. A station is never removed, so its position never changes.
 type Positions = Map<StationNumber, Int>
 
-const max_charges_in_turn = 64
-
-// A turn begins when a request names a station, and ends at the next request. This counts the
-// charges that are in turn, which are that station's first 64, whatever else it does meanwhile.
-pub data Turn { station: StationNumber, charges: Int = 0, rises_us: u64 = 0 }
-
 pub type Ledger {
   pub readonly stations: Stations = Map(),
   active: Positions = Map(),
@@ -35,10 +29,8 @@ pub type Ledger {
   // zero.
   pub readonly baseline_us: Int = 0,
 
-  // How far from the front of the line a station may start when it becomes active. It grows to the
-  // largest single rise, and to the largest sum of a turn's rises, so that a debt from one
-  // transmission or one turn is always owed in full.
-  pub readonly allowance_us: u64 = 20_000,
+  // How far from the front of the line a station may start when it becomes active.
+  pub readonly allowance_us: u64 = first_allowance_us,
 
   pub readonly turn: Turn? = none,
 }
@@ -63,8 +55,8 @@ pub type Ledger {
   claim if @turn is some(turn) {
     0 <= turn.charges <= 64
       and turn.rises_us <= @allowance_us
-      and @stations.get(turn.station) is some(station)
-      and turn.rises_us <= station.deficit_us - (if station.is_active { @baseline_us } else { 0 })
+      and @stations.has(turn.station)
+      and turn.rises_us <= @owed_us(turn.station)
   }
 
   // These bind any method that's added later, too. A refusal changes nothing, no airtime ever goes
@@ -178,7 +170,8 @@ pub fn Ledger.add_station(edit self, number: StationNumber, quantum_us: u64) fai
 }
 
 // Charges a station for a transmission, and returns the charge. Its airtime grows by the whole
-// charge, and its deficit by the charge × 100 / its weight.
+// charge, and its deficit by the charge × 100 / its weight. That rise counts toward the turn and
+// the allowance.
 pub fn Ledger.charge(edit self, number: StationNumber, sent: Transmission) -> u64 fails Refusal {
   spec due = sent.exact_charge()
 
@@ -203,18 +196,14 @@ pub fn Ledger.charge(edit self, number: StationNumber, sent: Transmission) -> u6
         and not after.has_left
         and after.weight == before.weight
         and after.airtime_before_weight_us == before.airtime_before_weight_us
-        and if old @turn is some(was) and was.station == number and was.charges < 64 {
-          @turn is some(now)
-            and now.station == number
-            and now.charges == was.charges + 1
-            and now.rises_us == was.rises_us + rise
-            and @allowance_us == max(old @allowance_us, now.rises_us)
-        } else {
-          @turn == old @turn and @allowance_us == max(old @allowance_us, rise)
-        }
     }
   } else {
     fails Refusal.unknown_station
+  }
+
+  claim if succeeds {
+    rise = @stations[number].deficit_us - (old @stations)[number].deficit_us
+    @has_counted_rise(old self, number, rise)
   }
 
   // A charge never earns credit, and rounding never moves a rise by a whole microsecond, so at
@@ -240,14 +229,6 @@ pub fn Ledger.charge(edit self, number: StationNumber, sent: Transmission) -> u6
   station.deficit_us = deficit_us
   station.airtime_us += charge_us
   @total_airtime_us = total_us
-
-  // The rise fits, because the deficit fits both before and after it.
-  @allowance_us = max(@allowance_us, u64(rise_us))
-  if edit @turn is some(turn) and turn.station == number and turn.charges < max_charges_in_turn {
-    turn.charges += 1
-    turn.rises_us += u64(rise_us)  // The sum fits too, because the station still owes all of it.
-    @allowance_us = max(@allowance_us, turn.rises_us)
-  }
-
+  @count_rise(number, u64(rise_us))  // It fits, because the deficit fits both before and after it.
   charge_us
 }

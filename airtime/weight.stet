@@ -6,6 +6,9 @@ pub type Weight = u16 where 1 <= it <= 1000
 
 const default_weight = 100
 
+// A deficit rises by a charge × this / the station's weight.
+const weight_scale = 100
+
 // What a station's rises since its weight last changed add up to, after it's charged this much
 // more.
 pub spec fn Station.rises_after(self, charge_us: Int) -> Int {
@@ -27,7 +30,7 @@ fn Station.rise_us(self, charge_us: u64) -> i128 {
 fn weighted(airtime_us: i128, weight: Weight) -> i128 {
   proved require 0 <= airtime_us <= 2 * u64.max_value()
 
-  (airtime_us * default_weight + weight - 1) / weight
+  (airtime_us * weight_scale + weight - 1) / weight
 }
 
 // Gives an idle or active station a new weight, which applies to its charges from now on.
