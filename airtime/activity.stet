@@ -42,7 +42,6 @@ pub fn Ledger.set_active(edit self, number: StationNumber, is_active: Bool) fail
     fails Refusal.unknown_station
   }
 
-  claim if fails { identical(self, old self) }
   claim @stations.keys() == (old @stations).keys() and @allowance_us == old @allowance_us
 
   // A station that comes back brings no credit, and meets nobody who has saved any up.
@@ -50,10 +49,8 @@ pub fn Ledger.set_active(edit self, number: StationNumber, is_active: Bool) fail
     every _, station in @stations { station.deficit_us >= 0 }
   }
 
-  at = @stations.position(number) else fail :unknown_station
-  station = @stations.value_at(at)
-  if station.has_left { fail :unknown_station }
-  if station.is_active == is_active { return }
+  at = @position_of(number)
+  if @stations.value_at(at).is_active == is_active { return }
 
   rebase(edit @stations, @active, @drift_us())
   @baseline_us = 0

@@ -32,7 +32,6 @@ pub fn Ledger.leave(edit self, number: StationNumber) fails Refusal {
       and after.quantum_us == before.quantum_us
   }
 
-  claim if fails { identical(self, old self) }
   claim @stations.keys() == (old @stations).keys() and @allowance_us == old @allowance_us
 
   @set_active(number, false)

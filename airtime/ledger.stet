@@ -59,12 +59,14 @@ pub type Ledger {
       and turn.rises_us <= @owed_us(turn.station)
   }
 
-  // These bind any method that's added later, too. A refusal changes nothing, no airtime ever goes
-  // down, as it would by wrapping, and nothing takes any debt off a station that stays idle. One
-  // that becomes active keeps its debt up to the allowance.
+  // The rest bind any method that's added later, too. Each counts as that method's own claim, so
+  // none needs to repeat it for the prover. First, a refusal changes nothing.
   claim every pub method {
     if fails { identical(self, old self) }
   }
+
+  // No airtime ever goes down, as it would by wrapping, and nothing takes any debt off a station
+  // that stays idle. One that becomes active keeps its debt up to the allowance.
   claim every pub method {
     every number, was in old @stations {
       @stations.get(number) is some(now)
@@ -144,6 +146,13 @@ spec fn Ledger.differs_only_at(self, number: StationNumber, earlier: Ledger) -> 
   }
 }
 
+// Where a station is in `stations`. One that has left is as unknown as one that was never added.
+fn Ledger.position_of(self, number: StationNumber) -> Int fails Refusal {
+  at = @stations.position(number) else fail :unknown_station
+  if @stations.value_at(at).has_left { fail :unknown_station }
+  at
+}
+
 // Adds an idle station that owes nothing, or lets one that has left join again. That one keeps all
 // of its account but the quantum, since it could otherwise shed a debt or a low weight by leaving.
 pub fn Ledger.add_station(edit self, number: StationNumber, quantum_us: u64) fails Refusal {
@@ -157,7 +166,6 @@ pub fn Ledger.add_station(edit self, number: StationNumber, quantum_us: u64) fai
     succeeds and @stations.get(number) == Station { quantum_us }
   }
 
-  claim if fails { identical(self, old self) }
   claim @differs_only_at(number, old self) and @allowance_us == old @allowance_us
 
   if edit @stations.get(number) is some(station) {
@@ -214,11 +222,9 @@ pub fn Ledger.charge(edit self, number: StationNumber, sent: Transmission) -> u6
     rise >= 0 and (rise - 1) * before.weight < result * 100 < (rise + 1) * before.weight
   }
 
-  claim if fails { identical(self, old self) }
   claim @differs_only_at(number, old self)
 
-  edit station = @stations.get(number) else fail :unknown_station
-  if station.has_left { fail :unknown_station }
+  edit station = @stations.value_at(@position_of(number))
   charge_us = sent.charge_us()
 
   // A station's airtime is part of the total, so it fits if the total does.

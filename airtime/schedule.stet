@@ -9,7 +9,7 @@ pub fn Ledger.choose_next(edit self) -> StationNumber? fails Refusal {
   claim if has_room_for_top_up(old @stations) {
     succeeds and is_topped_up(old @stations, @stations) and is_right_choice(@stations, result)
   } else {
-    fails Refusal.refill_overflow and identical(self, old self)
+    fails Refusal.refill_overflow
   }
 
   claim if succeeds {

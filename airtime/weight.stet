@@ -51,11 +51,9 @@ pub fn Ledger.set_weight(edit self, number: StationNumber, weight: u64) fails Re
     fails Refusal.unknown_station
   }
 
-  claim if fails { identical(self, old self) }
   claim @differs_only_at(number, old self) and @allowance_us == old @allowance_us
 
-  edit station = @stations.get(number) else fail :unknown_station
-  if station.has_left { fail :unknown_station }
+  edit station = @stations.value_at(@position_of(number))
   new_weight = Weight.of(weight) else fail :bad_weight
   if station.weight == new_weight { return }
 
