@@ -1,4 +1,5 @@
 // These tests run the real main on a simulated machine.
+import airtime { Refusal }
 import server/scenarios { CommandResult, run_command, start_command }
 import ./model { Model, expected_result, warning }
 
@@ -9,8 +10,11 @@ fn with_tool(scene: fn()) {
   scenarios.run(main, autostart: false, files: [("office.log", office_log)], scene)
 }
 
-fn stopped_with(message: Str) -> CommandResult {
-  CommandResult { exit_code: 1, stderr: "airtime: {message}\n" }
+fn expect_stop(input: Str, message: Str) {
+  with_tool(() => {
+    expect run_command("", input: input)
+      == CommandResult { exit_code: 1, stderr: "airtime: {message}\n" }
+  })
 }
 
 test "the demo, from a file or from standard input" with scenarios {
@@ -85,68 +89,54 @@ test "an empty log" with scenarios {
 }
 
 test "a line that can't be read stops the replay" with scenarios {
-  with_tool(() => {
-    expect run_command("", input: "# one\n\nidle\nnext\n")
-      == stopped_with("line 3: expected idle NUMBER")
-    expect run_command(
-      "",
-      input: "# A capture that was cut\n\nstation 1 300\ntx 1 54000000 1500 0\n",
-    ) == stopped_with("line 4: expected tx NUMBER BITS_PER_SECOND FRAME_BYTES RETRIES PREAMBLE_US")
-  })
+  expect_stop("# one\n\nidle\nnext\n", "line 3: expected idle NUMBER")
+  expect_stop(
+    "# A capture that was cut\n\nstation 1 300\ntx 1 54000000 1500 0\n",
+    "line 4: expected tx NUMBER BITS_PER_SECOND FRAME_BYTES RETRIES PREAMBLE_US",
+  )
 }
 
 test "a carriage return after a comment doesn't hide the events that follow it" with scenarios {
   message = "expected LF or CR LF to end a line, and found a lone CR"
-  with_tool(() => {
-    expect run_command("", input: office_log.replace("\n", "\r"))
-      == stopped_with("line 1: {message}")
-    expect run_command("", input: "station 1 300\n# resumed\rtx 1 6000000 1500 0 20\n")
-      == stopped_with("line 2: {message}")
-  })
+  expect_stop(office_log.replace("\n", "\r"), "line 1: {message}")
+  expect_stop("station 1 300\n# resumed\rtx 1 6000000 1500 0 20\n", "line 2: {message}")
 }
 
 test "each refusal stops the replay, and is named" with scenarios {
   most = u64.max_value()
   (line, refusal) = each(
-    ("tx 1 0 1500 0 20", airtime.Refusal.zero_rate),
-    ("tx 1 1 {most} 0 0", airtime.Refusal.charge_overflow),
-    ("tx 1 1 0 0 {most}", airtime.Refusal.airtime_overflow),
-    ("tx 1 1 0 0 {Int.max_value()}", airtime.Refusal.deficit_overflow),
-    ("next", airtime.Refusal.refill_overflow),
-    ("idle 2", airtime.Refusal.unknown_station),
-    ("leave 2", airtime.Refusal.unknown_station),
-    ("weight 2 0", airtime.Refusal.unknown_station),
-    ("weight 1 0", airtime.Refusal.bad_weight),
-    ("station 1 5", airtime.Refusal.duplicate_station),
+    ("tx 1 0 1500 0 20", Refusal.zero_rate),
+    ("tx 1 1 {most} 0 0", Refusal.charge_overflow),
+    ("tx 1 1 0 0 {most}", Refusal.airtime_overflow),
+    ("tx 1 1 0 0 {Int.max_value()}", Refusal.deficit_overflow),
+    ("next", Refusal.refill_overflow),
+    ("idle 2", Refusal.unknown_station),
+    ("leave 2", Refusal.unknown_station),
+    ("weight 2 0", Refusal.unknown_station),
+    ("weight 1 0", Refusal.bad_weight),
+    ("station 1 5", Refusal.duplicate_station),
   )
-  with_tool(() => {
-    expect run_command("", input: "station 1 {most}\nactive 1\ntx 1 1 0 0 1\n{line}\n")
-      == stopped_with("line 4: {refusal.name}: {refusal.message}")
-  })
+  expect_stop(
+    "station 1 {most}\nactive 1\ntx 1 1 0 0 1\n{line}\n",
+    "line 4: {refusal.name}: {refusal.message}",
+  )
 }
 
 test "a rate of zero is refused even for an empty frame" with scenarios {
-  with_tool(() => {
-    expect run_command("", input: "station 1 300\ntx 1 0 0 0 20\n")
-      == stopped_with("line 2: {airtime.Refusal.zero_rate}")
-  })
+  expect_stop("station 1 300\ntx 1 0 0 0 20\n", "line 2: {Refusal.zero_rate}")
 }
 
 test "a high weight makes no more room for a charge or for the airtime" with scenarios {
   opening = "station 1 300\nweight 1 1000\n"
-  with_tool(() => {
-    expect run_command("", input: "{opening}tx 1 8000000 9223372036854775808 1 0\n")
-      == stopped_with("line 3: {airtime.Refusal.charge_overflow}")
-    expect run_command("", input: "{opening}{frames(1, [u64.max_value(), 1])}")
-      == stopped_with("line 4: {airtime.Refusal.airtime_overflow}")
-  })
+  expect_stop(
+    "{opening}tx 1 8000000 9223372036854775808 1 0\n",
+    "line 3: {Refusal.charge_overflow}",
+  )
+  expect_stop("{opening}{frames(1, [u64.max_value(), 1])}", "line 4: {Refusal.airtime_overflow}")
 }
 
 test "a quantum of 2^62 leaves room for two requests" with scenarios {
-  with_tool(() => {
-    expect run_command("", input: "station 1 {huge}\nactive 1\nnext\nnext\nnext\n")
-      == stopped_with("line 5: {airtime.Refusal.refill_overflow}")
-  })
+  expect_stop("station 1 {huge}\nactive 1\nnext\nnext\nnext\n", "line 5: {Refusal.refill_overflow}")
 }
 
 // Frames of 8 Mbit/s with no retries or preamble, so that each is charged its size.
@@ -326,18 +316,15 @@ test "a deficit only has to fit after the whole move" with scenarios {
 
 test "a turn's debt isn't forgiven to make a deficit fit" with scenarios {
   opening = "station 1 {huge}\nstation 2 300\nactive 1\nnext\n"
-  with_tool(() => {
-    expect run_command("", input: "{opening}{frames(1, [huge, huge, 5])}active 2\n")
-      == stopped_with("line 8: {airtime.Refusal.deficit_overflow}")
-  })
+  expect_stop(
+    "{opening}{frames(1, [huge, huge, 5])}active 2\n",
+    "line 8: {Refusal.deficit_overflow}",
+  )
 }
 
 test "a deficit that doesn't fit after the whole move is refused" with scenarios {
   opening = "station 1 {huge}\nstation 2 {huge}\nactive 1\nactive 2\nnext\n"
-  with_tool(() => {
-    expect run_command("", input: "{opening}{frames(2, [huge, huge])}idle 1\n")
-      == stopped_with("line 8: {airtime.Refusal.deficit_overflow}")
-  })
+  expect_stop("{opening}{frames(2, [huge, huge])}idle 1\n", "line 8: {Refusal.deficit_overflow}")
 }
 
 test "the demo of a camera, a laptop and a guest" with scenarios {
@@ -441,17 +428,14 @@ test "a weight line that changes nothing still adds the columns" with scenarios 
 
 test "a low weight can make a deficit overflow" with scenarios {
   sent = frames(1, [92_233_720_368_547_758, 1])
-  with_tool(() => {
-    expect run_command("", input: "station 1 300\nweight 1 1\n{sent}")
-      == stopped_with("line 4: {airtime.Refusal.deficit_overflow}")
-  })
+  expect_stop("station 1 300\nweight 1 1\n{sent}", "line 4: {Refusal.deficit_overflow}")
 }
 
 test "a weight is from 1 to 1,000" with scenarios {
-  with_tool(() => {
-    expect run_command("", input: "station 1 300\nweight 1 1\nweight 1 1000\nweight 1 1001\n")
-      == stopped_with("line 4: bad_weight: the weight isn't from 1 to 1,000")
-  })
+  expect_stop(
+    "station 1 300\nweight 1 1\nweight 1 1000\nweight 1 1001\n",
+    "line 4: bad_weight: the weight isn't from 1 to 1,000",
+  )
 }
 
 const both_active = "station 1 100\nstation 2 100\nactive 1\nactive 2\n"
@@ -560,27 +544,20 @@ test "a turn lasts through leaving, joining again and a change of weight" with s
 test "a line that names a station that has left stops the replay" with scenarios {
   line = each("tx 1 8000000 10 0 0", "leave 1", "active 1", "idle 1", "weight 1 100")
   message = "unknown_station: the station hasn't been added, or has left"
-  with_tool(() => {
-    expect run_command("", input: "station 1 100\nactive 1\nleave 1\nnext\n{line}\n")
-      == stopped_with("line 5: {message}")
-    expect run_command("", input: "station 1 100\nleave 1\n{line}\n")
-      == stopped_with("line 3: {message}")
-  })
+  expect_stop("station 1 100\nactive 1\nleave 1\nnext\n{line}\n", "line 5: {message}")
+  expect_stop("station 1 100\nleave 1\n{line}\n", "line 3: {message}")
 }
 
 test "a station that has joined again can't be added once more" with scenarios {
-  with_tool(() => {
-    expect run_command("", input: "station 1 100\nleave 1\nstation 1 100\nstation 1 100\n")
-      == stopped_with("line 4: {airtime.Refusal.duplicate_station}")
-  })
+  expect_stop(
+    "station 1 100\nleave 1\nstation 1 100\nstation 1 100\n",
+    "line 4: {Refusal.duplicate_station}",
+  )
 }
 
 test "leaving is refused if going idle would be" with scenarios {
   opening = "station 1 {Int.max_value()}\nstation 2 0\nactive 1\nactive 2\n"
-  with_tool(() => {
-    expect run_command("", input: "{opening}{frames(2, [1])}next\nleave 1\n")
-      == stopped_with("line 7: {airtime.Refusal.deficit_overflow}")
-  })
+  expect_stop("{opening}{frames(2, [1])}next\nleave 1\n", "line 7: {Refusal.deficit_overflow}")
 }
 
 test "the first request that finds unequal quanta gets a warning, and the same report"
