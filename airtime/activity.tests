@@ -1,4 +1,12 @@
-import ./helpers { all_active, deficits, lasting, serve }
+import ./helpers { OneOfThree, all_active, deficits, lasting, serve }
+
+// It's charged 243 µs.
+const office_frame = Transmission {
+  bits_per_second: 54_000_000,
+  frame_bytes: 1500,
+  retries: 0,
+  preamble_us: 20,
+}
 
 test "a station that goes idle loses its credit" {
   var ledger = all_active([(1, 300)])
@@ -51,24 +59,34 @@ test "a change is refused if a deficit is too far above the baseline to be moved
 }
 
 test "a station that comes back matches the others' frames since the last request, to a limit" {
+  frames = each(1000, 250_000)
   (is_asked, turns_in_a_row) = each((false, 83), (true, 0))
   var ledger = all_active([(1, 300)])
   ledger.add_station(2, 300)
-  for _ in 0..1000 { _ = ledger.charge(1, lasting(243)) }
+  for _ in 0..frames { _ = ledger.charge(1, office_frame) }
   if is_asked { _ = ledger.choose_next() }
   ledger.set_active(2, true)
   for _ in 0..turns_in_a_row { expect serve(edit ledger, 243) == 2 }
-  expect serve(edit ledger, 243) == 1
+  for chosen in [1, 2, 1, 2] { expect serve(edit ledger, 243) == chosen }
+  expect ledger.stations[1].airtime_us == (frames + 2) * 243
 }
 
 test "a station that's charged while idle owes the allowance when it comes back" {
-  var ledger = all_active([(2, 300)])
-  ledger.add_station(1, 300)
-  for _ in 0..1000 { _ = ledger.charge(1, lasting(243)) }
-  for _ in 0..5000 { expect serve(edit ledger, 243) == 2 }
-  ledger.set_active(1, true)
-  for _ in 0..82 { expect serve(edit ledger, 243) == 2 }
-  expect serve(edit ledger, 243) == 1
+  frames = each(1000, 250_000)
+  idle: u64 = each(1, 2)
+  busy = 3 - idle
+
+  // The busy station may owe its last frame.
+  (frames_between, turns_in_a_row) = each((0, 83), (5000, 82))
+  var ledger = all_active([(busy, 300)])
+  ledger.add_station(idle, 300)
+  for _ in 0..frames { _ = ledger.charge(idle, office_frame) }
+  for _ in 0..frames_between { expect serve(edit ledger, 243) == busy }
+  expect ledger.stations[idle].deficit_us == frames * 243
+  ledger.set_active(idle, true)
+  for _ in 0..turns_in_a_row { expect serve(edit ledger, 243) == busy }
+  for chosen in [idle, busy, idle, busy] { expect serve(edit ledger, 243) == chosen }
+  expect ledger.stations[idle].airtime_us == (frames + 2) * 243
 }
 
 test "a station that goes idle for a moment gives up the air that it's owed" {
@@ -89,13 +107,6 @@ test "a huge quantum can leave every request and every change of activity refuse
   expect ledger.set_active(each(1, 2), false) fails :deficit_overflow
 }
 
-const office_frame = Transmission {
-  bits_per_second: 54_000_000,
-  frame_bytes: 1500,
-  retries: 0,
-  preamble_us: 20,
-}
-
 test "a slow station that pauses after each batch of frames gets just its half" {
   var ledger = all_active([(1, 300), (2, 300)])
   for _ in 0..1000 {
@@ -114,29 +125,6 @@ test "a slow station that pauses after each batch of frames gets just its half" 
   expect ledger.stations[1].airtime_us * 100 / ledger.total_airtime_us == 50
 }
 
-test "a station saves up no credit while another is sent frames without asking" {
-  var ledger = all_active([(1, 300)])
-  ledger.add_station(2, 300)
-  for _ in 0..250_000 { _ = ledger.charge(1, office_frame) }
-  ledger.set_active(2, true)
-  for _ in 0..83 { expect serve(edit ledger, 243) == 2 }
-  for turn in [1, 2, 1, 2] { expect serve(edit ledger, 243) == turn }
-  expect ledger.stations[1].airtime_us == 250_002 * 243
-}
-
-test "a backup that's sent to an idle station doesn't shut it out later" {
-  (frames_between, turns_in_a_row) = each((0, 83), (5000, 82))  // Station 1 may owe its last frame.
-  var ledger = all_active([(1, 300)])
-  ledger.add_station(2, 300)
-  for _ in 0..250_000 { _ = ledger.charge(2, office_frame) }
-  for _ in 0..frames_between { expect serve(edit ledger, 243) == 1 }
-  expect ledger.stations[2].deficit_us == 250_000 * 243
-  ledger.set_active(2, true)
-  for _ in 0..turns_in_a_row { expect serve(edit ledger, 243) == 1 }
-  for turn in [2, 1, 2, 1] { expect serve(edit ledger, 243) == turn }
-  expect ledger.stations[2].airtime_us == 250_002 * 243
-}
-
 test "the lowest active deficit is moved to the allowance only if it's above it" {
   (owed_us, kept_us) = each((19_999, 19_999), (20_000, 20_000), (20_001, 20_000))
   var ledger = all_active([(1, 300), (2, 300)])
@@ -148,8 +136,7 @@ test "the lowest active deficit is moved to the allowance only if it's above it"
   expect deficits(ledger) == [kept_us, kept_us + 50_000 - owed_us, 0]
 }
 
-type Few = u64 where it < 3
-type Event = mark(Few, Bool) | burst(Few, frames: u8, frame_us: u16) | ask
+type Event = mark(OneOfThree, Bool) | burst(OneOfThree, frames: u8, frame_us: u16) | ask
 
 // Station 0 becomes active after any events, and meets at least station 1. This also returns the
 // most turns of 243 µs that one station may get before another has any.
@@ -201,7 +188,7 @@ data Batch {
   frames: BatchSize,
   frame_us: u16,
   weight: Weight,
-  pauser: Few,
+  pauser: OneOfThree,
   pauses_after: BatchSize,
 }
 

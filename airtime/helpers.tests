@@ -1,5 +1,8 @@
 import ./airtime { Ledger, Transmission }
 
+// A station's number. With only three, drawn events often name the same one.
+pub type OneOfThree = u64 where it < 3
+
 // A transmission that's charged exactly this long, since 8 Mbit/s is a byte each microsecond.
 pub fn lasting(us: u64) -> Transmission {
   Transmission { bits_per_second: 8_000_000, frame_bytes: us, retries: 0, preamble_us: 0 }
@@ -16,6 +19,13 @@ pub fn all_active(stations: [(u64, u64)]) -> Ledger {
     ledger.set_active(number, true)
   }
 
+  ledger
+}
+
+// Active stations 1, 2 and so on, with these weights and equal quanta.
+pub fn with_weights(weights: [u64]) -> Ledger {
+  var ledger = all_active(List.filled_by(weights.size, at => (u64(at + 1), u64(300))))
+  for at, weight in weights { ledger.set_weight(u64(at + 1), weight) }
   ledger
 }
 

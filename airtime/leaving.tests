@@ -1,4 +1,4 @@
-import ./helpers { all_active, deficits, lasting, serve }
+import ./helpers { OneOfThree, all_active, deficits, lasting, serve }
 
 test "an active station that leaves first goes idle" {
   var ledger = all_active([(1, 300), (2, 300)])
@@ -109,8 +109,12 @@ test "a guest that reconnects still gets just its fifth of the air" {
   expect ledger.stations[2].airtime_us * 100 / ledger.total_airtime_us == 20
 }
 
-type Few = u64 where it < 3
-type Event = go(Few) | come(Few) | weigh(Few, Weight) | send(Few, u16) | ask
+type Event =
+  | go(OneOfThree)
+  | come(OneOfThree)
+  | weigh(OneOfThree, Weight)
+  | send(OneOfThree, u16)
+  | ask
 
 test "however long it's away, a station that leaves fares just as one that goes idle" (
   events: List<Event>,

@@ -1,6 +1,6 @@
 import ./helpers { all_active, deficits, lasting }
 
-fn two_stations() -> Ledger {
+fn two_idle_stations() -> Ledger {
   var ledger = Ledger.new()
   ledger.add_station(1, 300)
   ledger.add_station(2, 300)
@@ -8,7 +8,7 @@ fn two_stations() -> Ledger {
 }
 
 test "a charge goes to its own station" {
-  var ledger = two_stations()
+  var ledger = two_idle_stations()
   expect ledger.charge(2, lasting(500)) == 500
   expect ledger.charge(1, lasting(40)) == 40
   expect ledger.charge(2, lasting(7)) == 7
@@ -18,14 +18,14 @@ test "a charge goes to its own station" {
 }
 
 test "a station has to be added, and only once" {
-  var ledger = two_stations()
+  var ledger = two_idle_stations()
   expect ledger.charge(3, lasting(1)) fails :unknown_station
   expect ledger.add_station(1, 999) fails :duplicate_station
-  expect ledger == two_stations()
+  expect ledger == two_idle_stations()
 }
 
 test "a deficit can reach its limit, but not pass it" {
-  var ledger = two_stations()
+  var ledger = two_idle_stations()
   _ = ledger.charge(1, lasting(u64(Int.max_value())))
   before = copy ledger
   expect ledger.charge(1, lasting(1)) fails :deficit_overflow
@@ -33,7 +33,7 @@ test "a deficit can reach its limit, but not pass it" {
 }
 
 test "the total airtime can reach its limit, but not pass it" {
-  var ledger = two_stations()
+  var ledger = two_idle_stations()
   ledger.add_station(3, 300)
   _ = ledger.charge(1, lasting(u64(Int.max_value())))
   _ = ledger.charge(2, lasting(u64(Int.max_value())))
@@ -43,8 +43,8 @@ test "the total airtime can reach its limit, but not pass it" {
   expect ledger == before
 }
 
-test "the allowance is 20,000 µs, or the largest single charge to any station" {
-  var ledger = two_stations()
+test "out of turn, the allowance is 20,000 µs or any station's largest single rise" {
+  var ledger = two_idle_stations()
   for _ in 0..3 { _ = ledger.charge(1, lasting(19_999)) }
   expect ledger.allowance_us == 20_000
   _ = ledger.charge(2, Transmission { ..lasting(12_000), retries: 2 })
@@ -53,13 +53,13 @@ test "the allowance is 20,000 µs, or the largest single charge to any station" 
 }
 
 test "a refused charge doesn't raise the allowance" {
-  var ledger = two_stations()
+  var ledger = two_idle_stations()
   expect ledger.charge(3, lasting(50_000)) fails :unknown_station
   expect ledger.charge(1, lasting(1 << 63)) fails :deficit_overflow
   expect ledger.allowance_us == 20_000
 }
 
-test "a turn's first 64 charges add up in the allowance, and refused ones don't count" {
+test "a turn's first 64 rises add up in the allowance, and refused charges don't count" {
   var ledger = all_active([(1, 300), (2, 300)])
   expect ledger.choose_next() == 1
   for sent in 1..=70 {

@@ -1,7 +1,10 @@
 // The laws would also be true of an access point that never sent anything, or of a bound that was
 // far too wide. These tests show that it does send, and that the bounds are reached.
 
-import ./helpers { all_active, lasting, serve }
+import ./helpers { all_active, lasting, serve, with_weights }
+
+// Adds two stations, and leaves the first idle.
+const only_2_active: List<Step> = [:add(1, 300), :add(2, 300), :set_active(2, true)]
 
 // A request and a transmission for each frame.
 fn turns(frames_us: [u64]) -> List<Step> {
@@ -23,7 +26,7 @@ test "the law of equal quanta applies to ordinary runs" (frames_us: List<u16>, q
   expect stretch.longest_us <= (frames_us.max() else 0)
 }
 
-test "stations that start level but not at zero can get one whole transmission apart" {
+test "stations that start level but not at zero can get one whole turn apart" {
   var start = all_active([(1, 300), (2, 300)])
   for number in [1, 2] { _ = start.charge(u64(number), lasting(50)) }
   stretch = equal_quanta_give_equal_airtime(start, turns([900]), 1, 2)
@@ -48,41 +51,33 @@ test "a run carries on after a refusal, and while another station comes and goes
   expect airtimes(equal_quanta_give_equal_airtime(start, steps, 1, 2).after) == [200, 200, 100]
 }
 
-fn weighted(weights: [u64]) -> Ledger {
-  var ledger = all_active(List.filled_by(weights.size, at => (u64(at + 1), u64(300))))
-  for at, weight in weights { ledger.set_weight(u64(at + 1), weight) }
-  ledger
-}
-
 test "the law of weights applies to ordinary runs" (frames_us: List<u16>, a: Weight, b: Weight) {
   steps = turns(frames_us.map(us => u64(us)))
-  stretch = air_follows_the_weights(weighted([a, 100, b]), steps, 1, 3)
+  stretch = air_follows_the_weights(with_weights([a, 100, b]), steps, 1, 3)
   expect stretch.after.total_airtime_us == frames_us.sum(us => u64(us))
   expect stretch.longest_us <= (Int(frames_us.max() else 0) * 100).ceil_div(min(a, b))
 }
 
-test "two stations can get one weighted transmission apart, and a third's doesn't count" {
+test "two stations can get one weighted turn apart, and a third's doesn't count" {
   steps = [Step.set_weight(1, 25), :set_weight(2, 0), :set_weight(3, 1)] + turns([900, 0])
-  stretch = air_follows_the_weights(weighted([25, 300, 100]), steps + turns([3, 900]), 1, 2)
+  stretch = air_follows_the_weights(with_weights([25, 300, 100]), steps + turns([3, 900]), 1, 2)
   expect (airtimes(stretch.after), stretch.longest_us) == ([900, 3, 900], 3600)
 }
 
 // Station 1 has 0.9 µs of weighted air paid for by earlier rounding, and station 2 has none.
-test "rounding can put two stations more than 1 µs past a weighted transmission apart" {
-  var start = weighted([1000, 1000])
+test "rounding can put two stations more than 1 µs past a weighted turn apart" {
+  var start = with_weights([1000, 1000])
   _ = start.charge(1, lasting(1))
   _ = start.charge(2, lasting(10))
   stretch = air_follows_the_weights(start, turns([9, 10, 1, 100]), 1, 2)
 
-  // In weighted airtime, that's 11.9 and 0.1, where the longest transmission is 10.
+  // In weighted airtime, that's 11.9 and 0.1, where the longest turn is 10.
   expect (airtimes(stretch.after), stretch.longest_us) == ([1 + 119, 10 + 1], 10)
 }
 
-const two_stations: List<Step> = [:add(1, 300), :add(2, 300), :set_active(2, true)]
-
 test "a transmission in turn is owed in full, however long it is" {
   frame_us: u64 = each(900, 20_001, 5_000_000)
-  history = two_stations + turns([frame_us]) + [Step.set_active(2, false)]
+  history = only_2_active + turns([frame_us]) + [Step.set_active(2, false)]
   after = nothing_in_turn_is_forgiven(history, :set_active(2, true), 300).after
   expect after.stations[2].is_active and after.stations[2].deficit_us == Int(frame_us)
 }
@@ -90,32 +85,38 @@ test "a transmission in turn is owed in full, however long it is" {
 test "a weighted transmission in turn is owed in full, even after the weight changes" {
   (weight, owed_us) = each((1, 1_200_000), (25, 48_000), (1000, 1200))
   sent = [Step.set_weight(2, u64(weight))] + turns([12_000])
-  history = two_stations + sent + [Step.set_weight(2, 100), :set_active(2, false)]
+  history = only_2_active + sent + [Step.set_weight(2, 100), :set_active(2, false)]
   after = nothing_in_turn_is_forgiven(history, :set_active(2, true), 300).after
   expect after.stations[2].is_active and after.stations[2].deficit_us == owed_us
 }
 
 test "a transmission in turn is still owed after its station leaves and joins again" {
-  away = two_stations + [Step.set_weight(2, 25)] + turns([12_000]) + [Step.leave(2)]
+  away = only_2_active + [Step.set_weight(2, 25)] + turns([12_000]) + [Step.leave(2)]
   steps = away + [Step.add(2, 300), :set_active(2, true)]
   last = steps.size - each(1, 2, 3)
   expect nothing_in_turn_is_forgiven(steps[..last], steps[last], 300).after.stations[2].deficit_us
     == 48_000
 }
 
-test "a station that comes back gains one transmission if it starts level, and two at most" {
+test "a station that comes back gains one turn if it starts level, and two at most" {
   steps = [Step.set_active(1, true)] + turns([900, 900, 900])
-  level = coming_back_wins_no_air(two_stations, steps[..3], 2, 300)
+  level = coming_back_wins_no_air(only_2_active, steps[..3], 2, 300)
   expect airtimes(level.after) == [900, 0]
 
   // Station 2 has just sent a frame, and then loses the tie. It waits no longer than that.
-  history = two_stations + turns([900])
+  history = only_2_active + turns([900])
   in_debt = coming_back_wins_no_air(history, steps[..5], 2, 300)
   expect (airtimes(in_debt.before), airtimes(in_debt.after)) == ([0, 900], [1800, 900])
   expect airtimes(coming_back_wins_no_air(history, steps, 2, 300).after) == [1800, 1800]
 }
 
-// Each is tried on every request, for far longer than a drawn run lasts.
+// Station 1 tries a trick on every request, for far longer than a drawn run lasts.
+fn expect_at_most_half(round: List<Step>) {
+  steps = List.filled(1000, round).flat_map(it => it)
+  stations = coming_back_wins_no_air(only_2_active, steps, 2, 300).after.stations
+  expect 0 < stations[1].airtime_us <= stations[2].airtime_us
+}
+
 test "no trick with going idle wins a station more than its half" {
   (leave, come_back) = (Step.set_active(1, false), Step.set_active(1, true))
   send = Step.send(lasting(each(100, 12_000)))
@@ -125,9 +126,7 @@ test "no trick with going idle wins a station more than its half" {
     [come_back, :ask, send, leave],
     [come_back, :ask, send, leave, :ask, send],
   )
-  steps = List.filled(1000, round).flat_map(it => it)
-  stations = coming_back_wins_no_air(two_stations, steps, 2, 300).after.stations
-  expect 0 < stations[1].airtime_us <= stations[2].airtime_us
+  expect_at_most_half(round)
 }
 
 test "no trick with leaving wins a station more than its half" {
@@ -139,13 +138,11 @@ test "no trick with leaving wins a station more than its half" {
     [join, wake, :ask, send, leave],
     [join, wake, :ask, send, leave, :ask, send],
   )
-  steps = List.filled(1000, round).flat_map(it => it)
-  stations = coming_back_wins_no_air(two_stations, steps, 2, 300).after.stations
-  expect 0 < stations[1].airtime_us <= stations[2].airtime_us
+  expect_at_most_half(round)
 }
 
 test "a guest that reconnects ends up as if it had gone idle, weight and debt included" {
-  var start = weighted([25, 100])
+  var start = with_weights([25, 100])
   expect serve(edit start, 900) == 1
   (_, reconnected) = reconnecting_is_going_idle(start, 1)
   expect reconnected.stations[1]
@@ -154,12 +151,13 @@ test "a guest that reconnects ends up as if it had gone idle, weight and debt in
 
 data Round { is_1_active: Bool, is_3_active: Bool, frame_us: u16 }
 
-test "the law of coming back applies to ordinary runs" (rounds: List<Round>) {
-  steps = rounds.flat_map(it => {
-    [Step.set_active(1, it.is_1_active), :set_active(3, it.is_3_active)] + turns([it.frame_us])
-  })
+fn Round.steps(self) -> List<Step> {
+  [Step.set_active(1, @is_1_active), :set_active(3, @is_3_active)] + turns([@frame_us])
+}
 
-  history = two_stations + [Step.add(3, 300)]
+test "the law of coming back applies to ordinary runs" (rounds: List<Round>) {
+  steps = rounds.flat_map(it => it.steps())
+  history = only_2_active + [Step.add(3, 300)]
   stretch = coming_back_wins_no_air(history, steps, 2, 300)
   expect stretch.after.total_airtime_us == rounds.sum(it => u64(it.frame_us))
   expect stretch.longest_us == (rounds.map(it => it.frame_us).max() else 0)
@@ -169,21 +167,18 @@ test "the weighted law of coming back applies to ordinary runs" (
   rounds: List<Round>,
   weights: (Weight, Weight),
 ) {
-  steps = rounds.flat_map(it => {
-    [Step.set_active(1, it.is_1_active), :set_active(3, it.is_3_active)] + turns([it.frame_us])
-  })
-
+  steps = rounds.flat_map(it => it.steps())
   weighing: List<Step> = [:set_weight(1, weights.0), :set_weight(2, weights.1)]
-  history = two_stations + [Step.add(3, 300)] + weighing
+  history = only_2_active + [Step.add(3, 300)] + weighing
   stretch = coming_back_wins_no_weighted_air(history, steps, 2, 1, 300)
   expect stretch.after.total_airtime_us == rounds.sum(it => u64(it.frame_us))
 }
 
 // Station 2's frame, at the weight that it had then, is worth 3,600 µs, and so is each of station
 // 1's.
-test "a station that comes back can gain two weighted transmissions, and one may be from an old weight" {
+test "a station that comes back can gain two weighted turns, and one may be from an old weight" {
   weighing: List<Step> = [:set_weight(1, 300), :set_weight(2, 25)]
-  history = two_stations + weighing + turns([900]) + [Step.set_weight(2, each(25, 100))]
+  history = only_2_active + weighing + turns([900]) + [Step.set_weight(2, each(25, 100))]
   steps = [Step.set_active(1, true)] + turns([10_800, 10_800, 900])
   waited = coming_back_wins_no_weighted_air(history, steps[..5], 2, 1, 300)
   expect (airtimes(waited.after), waited.longest_us) == ([21_600, 900], 3600)
@@ -194,12 +189,12 @@ test "a station that comes back can gain two weighted transmissions, and one may
 // Each frame would round to nothing, or to a whole microsecond, if going idle restarted the count.
 test "a station that goes idle after every short frame gets just its weight's share" {
   round: List<Step> = [:set_active(1, true), :ask, :send(lasting(1)), :set_active(1, false)]
-  history = two_stations + [Step.set_weight(1, 1000)]
+  history = only_2_active + [Step.set_weight(1, 1000)]
   steps = List.filled(1100, round).flat_map(it => it)
   expect airtimes(coming_back_wins_no_weighted_air(history, steps, 2, 1, 300).after) == [1000, 100]
 }
 
-test "the longest wait is two transmissions for each other station" {
+test "the longest wait is two turns for each other station" {
   others: List<u64> = [1, 2, 3]
   history = [Step.add(4, 300), :set_active(4, true)] + turns([900])
   arrivals = others.flat_map(number => [Step.add(number, 300), :set_active(number, true)])
@@ -210,12 +205,12 @@ test "the longest wait is two transmissions for each other station" {
 }
 
 test "a turn's length is the sum of up to 64 frames, rounded up once for each weight" {
-  start = weighted([300, 100])
+  start = with_weights([300, 100])
   full = air_follows_the_weights(start, batch([1000; 65]), 1, 2)
   expect (airtimes(full.after), full.longest_us) == ([64_000, 0], 21_334)
 
   sent = Step.send(lasting(1))
-  history = two_stations + [Step.set_weight(2, 300)] + batch([1, 1])
+  history = only_2_active + [Step.set_weight(2, 300)] + batch([1, 1])
   steps = [Step.set_weight(2, 1000), sent, :set_weight(2, 1000), sent]
   expect coming_back_wins_no_weighted_air(history, steps, 2, 1, 300).longest_us == 1 + 1
 }
@@ -223,9 +218,9 @@ test "a turn's length is the sum of up to 64 frames, rounded up once for each we
 test "a station that comes back can gain two whole batches" {
   turn = batch([900; 64])
   steps = [Step.set_active(1, true)] + turn + turn
-  waited = no_wait_is_long(two_stations + turn, steps, 2, 300)
+  waited = no_wait_is_long(only_2_active + turn, steps, 2, 300)
   expect (airtimes(waited.after), waited.longest_us) == ([2 * 57_600, 57_600], 57_600)
-  served = no_wait_is_long(two_stations + turn, steps + turn, 2, 300)
+  served = no_wait_is_long(only_2_active + turn, steps + turn, 2, 300)
   expect airtimes(served.after) == [2 * 57_600, 2 * 57_600]
 }
 

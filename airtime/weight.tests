@@ -1,4 +1,4 @@
-import ./helpers { all_active, deficits, lasting, serve }
+import ./helpers { all_active, deficits, lasting, serve, with_weights }
 
 test "a weight starts at 100, and setting it moves no deficit" (weight: Weight, is_active: Bool) {
   var ledger = all_active([(1, 300), (2, 300)])
@@ -19,13 +19,6 @@ test "a weight outside 1 to 1,000 is refused, unless the station is unknown too"
   expect ledger == before
 }
 
-// Station 1 is active, and is the only one.
-fn with_weight(weight: u64) -> Ledger {
-  var ledger = all_active([(1, 300)])
-  ledger.set_weight(1, weight)
-  ledger
-}
-
 // Charges station 1, and returns how far its deficit rose.
 fn rise(edit ledger: Ledger, charge_us: u64) -> Int {
   before_us = ledger.stations[1].deficit_us
@@ -35,14 +28,14 @@ fn rise(edit ledger: Ledger, charge_us: u64) -> Int {
 
 test "a charge is returned and counted in full, and only the rise is weighted" {
   (weight, rise_us) = each((1, 60_000), (25, 2400), (100, 600), (300, 200), (1000, 60))
-  var ledger = with_weight(u64(weight))
+  var ledger = with_weights([u64(weight)])
   expect ledger.charge(1, lasting(600)) == 600
   expect (ledger.stations[1].airtime_us, ledger.total_airtime_us) == (600, 600)
   expect deficits(ledger) == [rise_us]
 }
 
 test "rounding doesn't pile up on short frames" {
-  var ledger = with_weight(300)
+  var ledger = with_weights([300])
   for rise_us in [1, 0, 0, 1] { expect rise(edit ledger, 1) == rise_us }
 }
 
@@ -71,7 +64,7 @@ test "the rises add up to the weighted charges, whatever comes between them" (
 }
 
 test "being forgiven debt doesn't restart the count" {
-  var ledger = with_weight(300)
+  var ledger = with_weights([300])
   for us in [45_000, 45_000, 1] { _ = rise(edit ledger, u64(us)) }
   expect deficits(ledger) == [30_001]
   ledger.set_active(1, false)
@@ -81,7 +74,7 @@ test "being forgiven debt doesn't restart the count" {
 }
 
 test "a new weight restarts the count, and the same weight changes nothing" {
-  var ledger = with_weight(300)
+  var ledger = with_weights([300])
   expect rise(edit ledger, 1) == 1
   before = copy ledger
   ledger.set_weight(1, 300)
@@ -93,7 +86,7 @@ test "a new weight restarts the count, and the same weight changes nothing" {
 
 test "the allowance follows the largest rise, and not the largest charge" {
   (weight, allowance_us) = each((10, 1_000_000), (400, 25_000), (1000, 20_000))
-  var ledger = with_weight(u64(weight))
+  var ledger = with_weights([u64(weight)])
   _ = rise(edit ledger, 100_000)
   expect ledger.allowance_us == allowance_us
 }
@@ -110,7 +103,7 @@ test "a rise only has to fit once it's added to the deficit" {
 }
 
 test "at a high weight, the whole range of airtime can be charged" {
-  var ledger = with_weight(1000)
+  var ledger = with_weights([1000])
   expect rise(edit ledger, u64.max_value()) == 1_844_674_407_370_955_162
   expect ledger.charge(1, lasting(1)) fails :airtime_overflow
 }
