@@ -52,7 +52,9 @@ pub fn Ledger.set_active(edit self, number: StationNumber, is_active: Bool) fail
   at = @position_of(number)
   if @stations.value_at(at).is_active == is_active { return }
 
-  rebase(edit @stations, @active, @drift_us())
+  // There's usually no drift when many stations come or go between two requests.
+  move_us = @drift_us()
+  if move_us != 0 { lower_active(edit @stations, @active, :drift(move_us)) }
   @baseline_us = 0
 
   edit changed = @stations[number]
@@ -109,44 +111,5 @@ spec fn has_room_to_rebase(stations: Stations, drift_us: Int) -> Bool {
     if station.is_active {
       Int.min_value() <= station.deficit_us - drift_us <= Int.max_value()
     }
-  }
-}
-
-fn rebase(edit stations: Stations, active: Positions, drift_us: Int) {
-  proved require lists_the_active(active, stations)
-
-  claim if has_room_to_rebase(old stations, drift_us) {
-    succeeds and every number, was in old stations {
-      stations.get(number) is some(now)
-        and now.deficit_us == was.deficit_us - (if was.is_active { drift_us } else { 0 })
-        and now.differs_only_in_deficit(was)
-    }
-  } else {
-    fails Refusal.deficit_overflow and identical(stations, old stations)
-  }
-
-  claim stations.keys() == (old stations).keys()
-  claim sum_of_airtime(stations) == sum_of_airtime(old stations)
-  claim lists_the_active(active, stations)
-
-  // This is usual when many stations come or go between two requests.
-  if drift_us == 0 { return }
-
-  if active.any((_, at) => stations.value_at(at).deficit_us.checked_sub(drift_us) is none) {
-    fail Refusal.deficit_overflow
-  }
-
-  for _, at in active {
-    invariant stations.keys() == (old stations).keys()
-    invariant lists_the_active(active, stations)
-    invariant sum_of_airtime(stations) == sum_of_airtime(old stations)
-    invariant every number, was in old stations {
-      stations.get(number) is some(now)
-        and now.deficit_us
-          == was.deficit_us - (if was.is_active and not _rest.has(number) { drift_us } else { 0 })
-        and now.differs_only_in_deficit(was)
-    }
-
-    stations.value_at(at).deficit_us -= drift_us
   }
 }

@@ -5,7 +5,7 @@ pub module
 must be proved
 must not panic
 
-part activity, charge, leaving, ledger, schedule, turn, weight
+part activity, charge, leaving, ledger, lowering, schedule, turn, weight
 
 // Why a call was refused. A call that's refused changes nothing.
 pub table Refusal   | message: Str {

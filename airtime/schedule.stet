@@ -28,7 +28,7 @@ pub fn Ledger.choose_next(edit self) -> StationNumber? fails Refusal {
 
   claim @allowance_us == old @allowance_us
 
-  top_up(edit @stations, @active)
+  lower_active(edit @stations, @active, :top_up)
   @turn = none
   first = try first_in_line(@stations, @active)
   @baseline_us = @stations[first].deficit_us
@@ -62,10 +62,6 @@ spec fn is_topped_up(before: Stations, after: Stations) -> Bool {
   }
 }
 
-spec fn Station.differs_only_in_deficit(self, other: Station) -> Bool {
-  self == Station { ..other, deficit_us: @deficit_us }
-}
-
 spec fn is_right_choice(stations: Stations, choice: StationNumber?) -> Bool {
   chosen = choice else return every _, station in stations { not station.is_active }
   first = stations.get(chosen) else return false
@@ -74,42 +70,6 @@ spec fn is_right_choice(stations: Stations, choice: StationNumber?) -> Bool {
       first.deficit_us < station.deficit_us
         or (first.deficit_us == station.deficit_us and chosen <= number)
     }
-  }
-}
-
-fn Station.topped_up_deficit(self) -> i128 { i128(@deficit_us) - @quantum_us }
-
-fn top_up(edit stations: Stations, active: Positions) {
-  proved require lists_the_active(active, stations)
-
-  claim if has_room_for_top_up(old stations) {
-    succeeds and is_topped_up(old stations, stations)
-  } else {
-    fails Refusal.refill_overflow and identical(stations, old stations)
-  }
-
-  claim sum_of_airtime(stations) == sum_of_airtime(old stations)
-  claim lists_the_active(active, stations)
-
-  // Every station is checked before any is changed, so that a refusal leaves nobody topped up.
-  if active.any((_, at) => stations.value_at(at).topped_up_deficit() < Int.min_value()) {
-    fail Refusal.refill_overflow
-  }
-
-  for _, at in active {
-    invariant stations.keys() == (old stations).keys()
-    invariant lists_the_active(active, stations)
-    invariant sum_of_airtime(stations) == sum_of_airtime(old stations)
-    invariant every number, was in old stations {
-      stations.get(number) is some(now)
-        and now.deficit_us
-          == was.deficit_us
-            - (if was.is_active and not _rest.has(number) { was.quantum_us } else { 0 })
-        and now.differs_only_in_deficit(was)
-    }
-
-    edit station = stations.value_at(at)
-    station.deficit_us = Int(station.topped_up_deficit())
   }
 }
 
