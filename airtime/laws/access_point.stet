@@ -51,7 +51,7 @@ fn AccessPoint.take_step(edit self, step: Step) -> i128 {
       :leave(number) => @ledger.leave(number)
       :set_active(number, is_active) => @ledger.set_active(number, is_active)
       :set_weight(number, weight) => {
-        is_change = weight != weight_of(@ledger, number)
+        is_change = @ledger.stations.get(number) is some(station) and station.weight != weight
         @ledger.set_weight(number, weight)
         if is_change and edit @batch is some(batch) and batch.station == number {
           batch.earlier_parts_us = batch.weighted_us

@@ -31,11 +31,13 @@ spec fn Step.keeps_weight(self, number: StationNumber, weight: Weight) -> Bool {
 }
 
 // A station's account, or the one that it will start with if it hasn't been added yet.
-fn account(ledger: Ledger, number: StationNumber) -> Station {
+spec fn account(ledger: Ledger, number: StationNumber) -> Station {
   ledger.stations.get(number) else Station { quantum_us: 0, weight: 100 }
 }
 
-fn weight_of(ledger: Ledger, number: StationNumber) -> Weight { account(ledger, number).weight }
+spec fn weight_of(ledger: Ledger, number: StationNumber) -> Weight {
+  account(ledger, number).weight
+}
 
 spec fn is_active(ledger: Ledger, number: StationNumber) -> Bool {
   account(ledger, number).is_active
