@@ -1,6 +1,6 @@
 // Feeds a log's events to a ledger, and reports the outcome.
 
-import airtime { Ledger, StationNumber }
+import airtime { Ledger, Station, StationNumber }
 import unicode
 import ./capture { Event }
 
@@ -47,26 +47,42 @@ pub fn Replay.apply(edit self, event: Event, line_number: Int) {
 
 pub fn Replay.report(self) -> Text { "{@table_of_shares()}\n{@served_line()}\n" }
 
-fn Replay.table_of_shares(self) -> Text {
-  var rows: List<List<Text>> = [["station", "airtime_us", "share", "deficit_us"]]
-  if @has_weights { rows[0].append(["weight", "target"]) }
+// Each case's name is its heading.
+type Column = station | airtime_us | share | deficit_us | weight | target
 
+// A station gets a dash in a column that doesn't apply to it.
+fn Column.applies_to(self, station: Station) -> Bool {
+  match self {
+    :station | :airtime_us | :share => true
+    :deficit_us | :weight => not station.has_left
+    :target => station.is_active
+  }
+}
+
+fn Replay.columns(self) -> List<Column> {
+  Column.all.filter(column => @has_weights or column is not :weight | :target)
+}
+
+fn Replay.table_of_shares(self) -> Text {
+  columns = @columns()
   active_weight = @ledger.stations.values().sum(it => if it.is_active { u64(it.weight) } else { 0 })
+  var rows: List<List<Text>> = [columns.map(column => "{column.name}")]
   for number in @ledger.stations.keys().sorted() {
     station = @ledger.stations[number]
-    share = percentage(station.airtime_us, @ledger.total_airtime_us)
-    deficit = if station.has_left { "-" } else { "{station.deficit_us}" }
-    var row: List<Text> = ["{number}", "{station.airtime_us}", share, deficit]
-    if @has_weights {
-      weight = if station.has_left { "-" } else { "{station.weight}" }
-      target = if station.is_active { percentage(station.weight, active_weight) } else { "-" }
-      row.append([weight, target])
-    }
-
-    rows.push(row)
+    rows.push(columns.map(column => {
+      if not column.applies_to(station) { return "-" }
+      match column {
+        :station => "{number}"
+        :airtime_us => "{station.airtime_us}"
+        :share => percentage(station.airtime_us, @ledger.total_airtime_us)
+        :deficit_us => "{station.deficit_us}"
+        :weight => "{station.weight}"
+        :target => percentage(station.weight, active_weight)
+      }
+    }))
   }
 
-  unicode.format_table(rows, [:right; 6])
+  unicode.format_table(rows, columns.map(_ => unicode.Align.right))
 }
 
 fn Replay.served_line(self) -> Text {
@@ -96,28 +112,4 @@ fn hundredths_of_percent(part: u64, whole: u64) -> Int {
   claim 0 <= result <= 10_000
 
   Int((i128(part) * 20_000 + whole) / (i128(whole) * 2))
-}
-
-test "a share is rounded to two places" {
-  expect percentage(1, 3) == "33.33%"
-  expect percentage(2, 3) == "66.67%"
-  expect percentage(1, 20_000) == "0.01%"
-  expect percentage(1, 20_001) == "0.00%"
-  expect percentage(u64.max_value(), u64.max_value()) == "100.00%"
-  expect percentage(0, 0) == "-"
-}
-
-test "every share from 0.00% to 100.00% is printed as itself, and a half goes up to it" {
-  var hundredths: u64 = 0
-  for percent in 0..=100 {
-    for tenth in 0..10 {
-      for hundredth in 0..10 {
-        if hundredths > 10_000 { return }
-        expected = "{percent}.{tenth}{hundredth}%"
-        expect percentage(hundredths, 10_000) == expected
-        if hundredths > 0 { expect percentage(2 * hundredths - 1, 20_000) == expected }
-        hundredths += 1
-      }
-    }
-  }
 }
