@@ -31,10 +31,6 @@ data Options {
 
 Options is cli.Cli { log as "LOG" }
 
-const unequal_quanta: Text =
-  "unequal_quanta: the active stations' quanta differ, which can shut one "
-    + "out; use equal quanta, and weights for unequal shares"
-
 fn report_error(exit_code: u8, message: Str) -> u8 {
   io.report(exit_code, "airtime: {system.unquoted_line(message)}")
 }
@@ -67,9 +63,7 @@ fn main() -> u8 {
   }
 
   // This waits for the end of the log, so that a replay that's stopped prints only its error.
-  if replay.unequal_quanta_line is some(line) {
-    Log.line("airtime: line {line}: warning: {system.unquoted_line(unequal_quanta)}")
-  }
+  if replay.warning() is some(warning) { Log.line("airtime: {system.unquoted_line(warning)}") }
 
   print_output(replay.report())
 }

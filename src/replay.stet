@@ -3,20 +3,15 @@
 import airtime { Ledger, Station, StationNumber }
 import unicode
 import ./capture { Event }
+import ./quanta { QuantaWatch }
 
 pub type Replay {
   ledger: Ledger = Ledger.new(),
   served: List<StationNumber?> = [],  // The answer to each request. It's none if all were idle.
+  quanta: QuantaWatch = QuantaWatch.new(),
 
   // Whether the log has any `weight` line, even one that changes nothing.
   has_weights: Bool = false,
-
-  // The line of the first request that found active stations with different quanta.
-  pub readonly unequal_quanta_line: Int? = none,
-
-  // Whether a station has become active since the last request. Nothing else can make the active
-  // stations' quanta unequal, so most requests needn't compare them.
-  has_arrival: Bool = false,
 }
 
 pub fn Replay.new() -> Replay { Replay {} }
@@ -27,7 +22,7 @@ pub fn Replay.apply(edit self, event: Event, line_number: Int) {
     :leave(number) => @ledger.leave(number)
     :set_active(number, is_active) => {
       @ledger.set_active(number, is_active)
-      if is_active { @has_arrival = true }
+      @quanta.see_activity(is_active)
     }
     :set_weight(number, weight) => {
       @ledger.set_weight(number, weight)
@@ -36,14 +31,12 @@ pub fn Replay.apply(edit self, event: Event, line_number: Int) {
     :transmit(number, sent) => _ = @ledger.charge(number, sent)
     :ask_next => {
       @served.push(@ledger.choose_next())
-      if @has_arrival and @unequal_quanta_line is none and @ledger.has_unequal_quanta() {
-        @unequal_quanta_line = line_number
-      }
-
-      @has_arrival = false
+      @quanta.see_request(@ledger, line_number)
     }
   }
 }
+
+pub fn Replay.warning(self) -> Text? { @quanta.warning() }
 
 pub fn Replay.report(self) -> Text { "{@table_of_shares()}\n{@served_line()}\n" }
 
