@@ -1,119 +1,55 @@
 # Airtime fairness ledger
 
-A library that shares a wireless channel between stations by airtime, and a command that replays a
-captured log through it.
+This is a library that tells a wireless access point which station to serve next, so that every
+station gets a fair share of the air. It comes with a command that replays a captured log and reports
+each station's share.
 
-Each station has a *deficit*, in microseconds. A transmission is charged
+An access point that gives every station the same number of frames isn't fair. A slow station takes
+far longer to send each frame, so it crowds out everyone else. The ledger charges each station for the
+time that the air was busy, and serves the one that owes the least.
 
-    (retries + 1) × (preamble + bytes × 8,000,000 / bits per second, rounded up)
+## Replaying a log
 
-The charge is added to the station's airtime in full, and its deficit rises by the charge × 100 / its
-*weight*, which starts at 100.
+In demo/two-speeds.log, a printer and a laptop send frames of 1,500 bytes. Each `next` asks whom to
+serve, and each `tx` records a frame that was sent.
 
-When the access point asks whom to serve, each active station's deficit is lowered by its quantum,
-and the lowest is named. Whenever a station goes idle or becomes active, the active deficits all
-move by one amount, so that the deficit that won the last request counts as zero and nobody holds
-credit. Give every station the same quantum, and use weights for unequal shares. NOTES.md has a
-warning about unequal quanta.
-
-A station's *turn* begins when a request names it, and ends at the next request, even one that names
-nobody. Its first 64 charges in that time are *in turn*, even if it goes idle, changes weight, or
-leaves and joins meanwhile. All other charges are *out of turn*, and refused calls don't count. **Log a
-batch of more than 64 frames as one `tx`,** or its station can win air by pausing.
-
-Charges out of turn could leave a debt of any size. The *allowance* limits what that does to a station
-that arrives later. It's 20,000 µs, the largest single rise of a deficit so far, or the largest sum of
-one turn's rises that were in turn, whichever is most, and it grows as each charge is made. When a
-station goes idle or becomes active:
-
-- If the move above leaves the lowest active deficit over the allowance, they all move down further
-  by one amount, so that the lowest is exactly the allowance. That includes a station that's going
-  idle.
-- If the station is becoming active, and its own deficit is over the allowance, it becomes the
-  allowance.
-
-Nothing else is forgiven. A station that stays idle shows its whole debt, stations that stay active
-keep their gaps, and airtimes and shares count every charge in full.
-
-## The command
-
-    $ stet build
-    $ tmp/main demo/office.log
-    station  airtime_us   share  deficit_us
-          1        4040  47.57%         737
-          2        4160  48.98%         857
-          3         293   3.45%          50
-
-    served: 1 2 2 2 3 3 1 2 2 2 2
-
-With no file, or `-`, it reads standard input. A log has one event on each line, and `#` starts a
-comment. Lines end with LF or CR LF, and a lone CR in the middle of one is an error. Numbers are
-whole, from 0 to 2^64 - 1. The last line needn't end with a line break, so a last number that's cut
-short can't be noticed: a preamble of `20` that's cut to `2` is read as 2.
-
-| Line | Meaning |
-|-|-|
-| `station NUMBER QUANTUM_US` | Adds a station, or lets one that has left join again. It starts idle |
-| `leave NUMBER` | It has left the network |
-| `active NUMBER`, `idle NUMBER` | It now has something to send, or nothing |
-| `weight NUMBER WEIGHT` | Sets its weight, from 1 to 1,000 |
-| `tx NUMBER BITS_PER_SECOND FRAME_BYTES RETRIES PREAMBLE_US` | Charges it for a transmission |
-| `next` | Asks whom to serve. The answer is added to `served:`, as `-` if all are idle |
-
-A line that's malformed or refused stops the replay with exit code 1, its line number and no report.
-The code is 2 for bad arguments or an unreadable log, and 3 if the output couldn't be written.
-
-If a `next` finds active stations with different quanta, the command prints one line on standard error,
-for the first such `next` only. It begins `airtime: line N: warning: unequal_quanta`. The report and the
-exit code stay the same, and a replay that's stopped by an error prints only that error.
-
-## Weights
-
-Active stations share the air in proportion to their weights, at any rate and frame size. **Use equal
-quanta with weights,** since a difference in quanta can outweigh them. demo/meeting-room.log gives a
-camera three times a laptop's air, and a guest a quarter of the laptop's:
-
+    # A printer at 6 Mbit/s and a laptop at 24 Mbit/s.
     station 1 300
     station 2 300
-    station 3 300
-    weight 1 300
-    weight 3 25
+    active 1
+    active 2
+    next
+    tx 1 6000000 1500 0 20
+    next
+    tx 2 24000000 1500 0 20
+    next
+    tx 2 24000000 1500 0 20
+    next
+    tx 2 24000000 1500 0 20
+    next
+    tx 2 24000000 1500 0 20
+    next
 
-If a log has any `weight` line, the report has two more columns:
+Build the command with `stet build`, and give it the log:
 
-    $ tmp/main demo/meeting-room.log
-    station  airtime_us   share  deficit_us  weight  target
-          1        6120  70.46%       -1560     300  70.59%
-          2        2080  23.95%       -1520     100  23.53%
-          3         486   5.60%       -1656      25   5.88%
+    $ tmp/main demo/two-speeds.log
+    station  airtime_us   share  deficit_us
+          1        2020  49.27%         220
+          2        2080  50.73%         280
 
-    served: 1 2 3 1 2 1 3 1 2 1 2 1
+    served: 1 2 2 2 2 1
 
-`weight` is the station's weight at the end of the log. `target` is that weight as a share of the
-weights of the stations that are active at the end, or `-` if it's idle. `share` covers the whole
-log, while `target` describes only its end, so they differ if stations came, went or changed weight.
+The laptop is served four times before the printer is served again, so each gets about half of the
+air. Times are in microseconds, and a station's *deficit* is the air that it owes.
 
-A weight can be set at any time, and that moves no deficit. Rounding doesn't pile up: a station's
-rises since its weight last changed add up to its charges since then × 100 / its weight, rounded up.
-So at weight 300, four charges of 1 µs raise the deficit by 1, 0, 0 and 1.
+The 300 on each `station` line is its *quantum*, which is taken off its deficit at every request.
+**Give every station the same quantum,** because a station with a larger one can shut the others out.
+For unequal shares, use [weights](#weights).
 
-## Leaving and joining again
+## Using the library
 
-An active station that leaves first goes idle, just as with `idle`, and can be refused in the same
-way. When an idle one leaves, no deficit moves. From then on, `leave`, `active`, `idle`, `weight` and
-`tx` are refused for it with `unknown_station`.
-
-A `station` line lets it join again: idle, and with that line's quantum. **It keeps its weight and its
-count for rounding, and still owes the deficit that it left with,** up to the allowance once it becomes
-active, as any idle station does. Otherwise it could win air by reconnecting.
-
-The report has one row for each number, whose `airtime_us` and `share` cover all of its visits. If
-it's away at the end of the log, its `deficit_us`, `weight` and `target` are `-`.
-
-## The library
-
-The package is the folder airtime/. To use it in another project, copy it there, and add the line
-`folder airtime restricted` to package.stet.
+The package is the folder airtime/. Copy it into your project, and add the line
+`folder airtime restricted` to package.stet. Then ask whom to serve, and charge for what you send:
 
 ```stet
 import airtime { Ledger, Transmission }
@@ -130,12 +66,22 @@ fn main() {
 }
 ```
 
-`ledger.set_weight(1, 300)` sets a weight, and `ledger.stations[1].weight` reads it.
-`ledger.has_unequal_quanta()` says whether two active stations have different quanta.
-`ledger.leave(1)` says that a station has left, and `add_station` lets it join again. Meanwhile it
-stays in `ledger.stations` with `has_left` set, so its `airtime_us` can still be read.
-`ledger.stations`, `ledger.total_airtime_us`, `ledger.allowance_us` and `ledger.turn` can be read at
-any time. A call that's refused fails with an `airtime.Refusal`:
+## Details
+
+### Lines and calls
+
+Each line of a log makes one call to the ledger.
+
+| Line | Call | Meaning |
+|-|-|-|
+| `station NUMBER QUANTUM_US` | `add_station` | Adds a station, or lets one that has left join again. It starts idle |
+| `leave NUMBER` | `leave` | It has left the network |
+| `active NUMBER`, `idle NUMBER` | `set_active` | It now has something to send, or nothing |
+| `weight NUMBER WEIGHT` | `set_weight` | Sets its weight, from 1 to 1,000 |
+| `tx NUMBER BITS_PER_SECOND FRAME_BYTES RETRIES PREAMBLE_US` | `charge` | Charges it for a transmission, even if it's idle or wasn't chosen |
+| `next` | `choose_next` | Asks whom to serve, and sends nothing. The answer is added to `served:`, as `-` if all are idle |
+
+A call that's refused changes nothing, and fails with an `airtime.Refusal`:
 
 | Refusal | When |
 |-|-|
@@ -148,86 +94,128 @@ any time. A call that's refused fails with an `airtime.Refusal`:
 | `duplicate_station` | The station has been added, and hasn't left |
 | `zero_rate` | The rate is zero |
 
-`choose_next`, `set_active`, `leave` and `has_unequal_quanta` visit each active station, which takes
-about 10 µs with 2,007 of them. Stations that are idle or have left slow no call.
+You can read `ledger.stations`, `ledger.total_airtime_us`, `ledger.allowance_us` and `ledger.turn` at
+any time. `ledger.has_unequal_quanta()` says whether two active stations have different quanta. Two
+ledgers whose stations were added in different orders can be unequal under `==`. A ledger can only be
+built by its own calls, so it can't be decoded from JSON.
+
+### The command
+
+With no file, or `-`, the command reads standard input. A `#` starts a comment, and numbers are whole,
+from 0 to 2^64 - 1. Lines end with LF or CR LF, and a lone CR in the middle of one is an error. The
+last line needn't end with a line break, so a last number that's cut short can't be noticed.
+
+A line that's malformed or refused stops the replay with exit code 1, its line number and no report.
+The code is 2 for bad arguments or an unreadable log, and 3 if the output couldn't be written.
+
+The first `next` that finds active stations with different quanta gets a warning on standard error,
+which begins `airtime: line N: warning: unequal_quanta`. The report and the exit code stay the same,
+and a replay that's stopped by an error prints only that error.
+
+### Charges and deficits
+
+A transmission is charged this many microseconds:
+
+    (retries + 1) × (preamble + bytes × 8,000,000 / bits per second, rounded up)
+
+The charge is added to the station's airtime in full, and raises its deficit. A request *tops up* each
+active station, which lowers its deficit by its quantum, and then names the one with the lowest
+deficit. A deficit below zero is credit.
+
+Whenever a station goes idle or becomes active, the active deficits all move by one amount, so that the
+deficit that won the last request counts as zero and nobody holds credit.
+
+### Weights
+
+Active stations share the air in proportion to their weights, which start at 100. A charge raises a
+deficit by the charge × 100 / the weight. It's the total since the weight last changed that's rounded
+up, so at weight 300, four charges of 1 µs raise the deficit by 1, 0, 0 and 1. You can set a weight at
+any time, and that moves no deficit.
+
+demo/meeting-room.log gives a camera three times a laptop's air, and a guest a quarter of the laptop's.
+Any `weight` line, even one that changes nothing, adds two columns to the report:
+
+    $ tmp/main demo/meeting-room.log
+    station  airtime_us   share  deficit_us  weight  target
+          1        6120  70.46%       -1560     300  70.59%
+          2        2080  23.95%       -1520     100  23.53%
+          3         486   5.60%       -1656      25   5.88%
+
+    served: 1 2 3 1 2 1 3 1 2 1 2 1
+
+`target` is a station's weight as a share of the active stations' weights, or `-` if it's idle. Both
+new columns describe the end of the log, while `share` covers all of it.
+
+### Turns and the allowance
+
+A station's *turn* begins when a request names it, and ends at the next request, even one that names
+nobody. Its first 64 charges in that time are *in turn*, even if it goes idle, changes weight, or
+leaves and joins meanwhile. All other charges are *out of turn*, and refused calls don't count.
+
+**Log a batch of more than 64 frames as one `tx`, and charge each turn before you ask again.**
+Otherwise a station can win air by pausing. With 64 requests outstanding, a slow one can take 80% in
+place of its half.
+
+Charges out of turn could leave a debt of any size, and the *allowance* limits what that does to a
+station that arrives later. It's 20,000 µs, the largest single rise of a deficit so far, or the largest
+sum of one turn's rises that were in turn, whichever is most. It grows as each charge is made, and acts
+when a station goes idle or becomes active:
+
+- If the usual move leaves the lowest active deficit over the allowance, they all move down further by
+  one amount, so that the lowest is exactly the allowance. That includes a station that's going idle.
+- If the station is becoming active, and its own deficit is over the allowance, it becomes the
+  allowance.
+
+Nothing else is forgiven. A station that stays idle shows its whole debt, stations that stay active
+keep their gaps, and airtimes and shares count every charge in full.
+
+### Leaving and joining again
+
+An active station that leaves first goes idle, and can be refused in the same way. When an idle one
+leaves, no deficit moves. Its account stays in `ledger.stations`, with `has_left` set.
+
+It joins again with the quantum that it's then given. It keeps its weight and its count for rounding,
+and still owes its deficit, as any idle station does. But the ledger knows a station only by its
+number. **Give a device the same number each time,** even if its MAC address is random, or it can shut
+the others out by coming back under a new one after every frame.
+
+The report has one row for each number, which covers all of its visits. If it's away at the end of the
+log, its `deficit_us`, `weight` and `target` are `-`.
+
+### Speed and memory
+
+A request, a change of activity and `has_unequal_quanta` visit each active station, which takes about
+10 µs with 2,007 of them. The command keeps every answer until it prints the report, so 20 million
+requests need about 270 MB.
 
 ## What's proved
 
-Of the library, for all inputs:
+For all inputs, the library charges, weights, tops up, chooses, forgives and refuses exactly as
+described above. No call panics, no counter wraps, and the stations' airtimes add up to the total. An
+idle station never holds credit, and one that becomes active starts within the allowance of the lowest
+of the others. Leaving and at once joining again with the same quantum is the same as going idle.
 
-- A charge is exactly the formula above, so it's never less than the time that the bytes took,
-  counting every retry. It goes to that station alone, and the stations' airtimes add up to the total,
-  whoever has left.
-- A deficit rises exactly as "Weights" says: never by less than zero, and always within 1 µs of the
-  charge × 100 / the weight. Only `set_weight` changes a weight or restarts the rounding. It moves
-  no deficit, and setting the same weight changes nothing.
-- No counter wraps. A call is refused in just the cases in the table, with that name, and then
-  changes nothing. No call panics.
-- A request tops up each active station by exactly its quantum. It names the active station with the
-  lowest deficit, with a tie going to the lowest number, and names nobody only if all are idle.
-- `has_unequal_quanta` is true just when two active stations have different quanta.
-- An idle station is never topped up, never holds credit, and comes back with none. No call takes
-  any debt off a station that stays idle, or any airtime off any station.
-- A station that has left is never topped up, charged or named until it joins again. Leaving and
-  joining do to the ledger just what's said above, and change no station's airtime.
-- At any weight, leaving and at once joining again with the same quantum ends in exactly the ledger
-  that going idle would. That the two also agree after a longer absence is only tested.
-- Turns, the allowance, and what happens when a station goes idle or becomes active, are exactly as
-  above. Until its turn ends, a station owes all of that turn's rises that were in turn, whatever
-  the quanta are.
-- Whatever was charged before, in turn or not, a station that becomes active starts within the
-  allowance of the lowest deficit among the other active stations, ahead or behind.
+Fairness is proved for runs of any length **in which every charge is in turn** (airtime/proved.stet).
+Air is counted here as airtime × 100 / weight, and a turn means the longest turn, rounded up.
 
-The laws of fairness below are proved for runs of any length in which every charge is in turn: only
-the chosen station sends, at most 64 times, and is charged before the next request. Stations may be
-added, go idle, leave and come back at any point, even within a turn, and any call may be refused.
+- **Air follows the weights.** Two stations with equal quanta that start with equal deficits get air
+  within one turn of each other, plus 2 µs, while both stay active and keep their weights.
+- **Coming back wins nothing.** However often a station goes idle or leaves, it gains at most two
+  turns, plus 2 µs, on one that stays active, while both keep their weights.
+- **Nothing is forgiven.** No station sheds any debt when it or another comes or goes.
+- **Nobody is shut out.** If every weight is always 100, each other station gets at most two turns'
+  worth of air while an active one waits. That bounds the wait in airtime, and not in requests.
 
-*Weighted* airtime is airtime × 100 / weight. The bounds are counted in *weighted turns*. One of those
-is the largest weighted airtime of any one turn's charges together, rounded up, so with one frame in
-each turn, it's one transmission. Each charge includes its retries, and counts at the weight that its
-station had at the time. If that changes within a turn, each part is rounded up by itself.
+The last three also need all quanta to be equal, and they count the ledger's whole life. One charge
+out of turn or one unequal quantum voids them, and one very long turn widens their bounds for good.
+If every weight is always 100, the 2 µs aren't needed.
 
-- **Air follows the weights.** From any moment when two stations have equal quanta and equal deficits,
-  and for as long as both stay active and keep their weights, the weighted airtimes that they get are
-  at most one weighted turn apart, plus 2 µs. The other stations' quanta, weights and transmissions
-  don't matter.
-- **Coming back wins nothing.** If all quanta are equal, then while a station stays active, no other
-  gains more weighted airtime on it than two weighted turns, plus 2 µs, however often that one goes
-  idle or leaves, and comes back. Neither of the two may change its weight meanwhile.
-- **Nothing is forgiven.** If all quanta are equal, the allowance takes no debt off any station,
-  whatever the weights are and however they change. Nor does leaving or joining again.
-- **Nobody is shut out.** If all quanta are equal and every weight is always 100, then while an active
-  station waits, each other station gets at most two turns' worth of air. That goes for one
-  that has just come back, and for those that it comes back to.
-
-If every weight is always 100, the first two laws hold without the 2 µs.
-
-These laws are in airtime/proved.stet, and tests reach each of their bounds, apart from some or all
-of the 2 µs. Here is where they stop:
-
-- They say nothing of a run with a charge out of turn, which a log may have. A station can then win
-  air by going idle and coming back. It's still proved to start within the allowance of the others,
-  but the allowance never shrinks, and how many turns it comes to is only tested.
-- A station is its number. A device that comes back under a new number owes nothing, and if it does
-  so after every frame, it can shut the others out.
-- The last three laws are false if the quanta aren't equal (see NOTES.md).
-- For those three, the run is the ledger's whole life. One charge out of turn or one unequal quantum
-  puts it outside them, however long ago that was. One very long turn, or one at a very low
-  weight, widens their bounds for good.
-- A wait is bounded in airtime, not in requests, since a station that's charged nothing keeps its
-  place.
-
-Of the command, it's proved that a share or a target is rounded to the nearest hundredth of a
-percent, with a half going up, and is never over 100%, and that its own indexes and lookups can't fail.
+Of the command, it's proved that a percentage is rounded correctly and is never over 100%, and that
+its own indexes and lookups can't fail.
 
 ## What's only tested
 
-The rest of the command: reading the log, feeding the ledger, when it warns, which weights a target is
-a share of, and which numbers are printed and how, including that every station that has left gets its
-row. Its whole output and exit code are compared with a separate model's (src/model.tests), on drawn
-logs and on damaged copies of the demo. The demo is also tried with drawn mixes of line endings.
-test/run.sh runs the built command with 2,007 stations, with and without weights, with each leaving
-after every frame, and with 250,000 frames out of turn.
-
-Speed is only tested too. test/crowd.sh times every kind of line with 20 active stations, alone and
-beside 19,980 that are idle or have left.
+The rest of the command is only tested: reading the log, feeding the ledger, the warning and the
+report. Its whole output is compared with a separate model's, on drawn and damaged logs. It's also
+only tested that a longer absence is the same as being idle, how many turns the allowance comes to,
+and that stations that aren't active slow nothing down.

@@ -5,6 +5,7 @@ import ./helpers { expect_report, frames, huge }
 import ./main { with_tool }
 import ./model { warning }
 
+const two_speeds_log: Str = embed "../demo/two-speeds.log"
 const meeting_room_log: Str = embed "../demo/meeting-room.log"
 const two_stations = "station 1 300\nstation 2 300\n"
 const three_stations = "{two_stations}station 3 300\n"
@@ -36,6 +37,17 @@ test "shares are rounded one by one, so they can add up to more than 100%" with 
   with_tool(() => {
     expect run_command("-", input: input) == CommandResult { stdout }
   })
+}
+
+test "the demo of a printer and a laptop, which README.md shows" with scenarios {
+  report = """
+    station  airtime_us   share  deficit_us
+          1        2020  49.27%         220
+          2        2080  50.73%         280
+
+    served: 1 2 2 2 2 1
+    """
+  expect_report(two_speeds_log, report)
 }
 
 test "the demo of a camera, a laptop and a guest" with scenarios {
