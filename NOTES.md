@@ -37,8 +37,9 @@ length is the sum of its transmissions.
 ## Other rules
 - The allowance never shrinks, and isn't weighted. One frame of 12,000 µs at weight 1 raises it to
   1.2 s for every station, and at weight 1,000 even 20,000 µs of deficit is 200,000 µs of air.
-- A debt between two active stations has no limit, until either goes idle for even a moment. That cuts
-  it to the allowance, so a station that pauses gives up the air that it's owed.
+- A station that stays active owes the others that stay active its whole gap, however large, and can cut
+  that by going idle and coming back. One that goes idle, even for a moment, gives up the air that it's
+  owed, since it comes back within the allowance of the lowest active one.
 - A frame of zero bytes counts toward a turn's 64, and a `tx` counts once, whatever its retries.
 - If a station's weight changes within its turn, the rounding restarts, so in rule 7 each part of that
   turn is rounded up by itself.

@@ -193,7 +193,8 @@ requests need about 270 MB.
 For all inputs, the library charges, weights, tops up, chooses, forgives and refuses exactly as
 described above. No call panics, no counter wraps, and the stations' airtimes add up to the total. An
 idle station never holds credit, and one that becomes active starts within the allowance of the lowest
-of the others. Leaving and at once joining again with the same quantum is the same as going idle.
+of the other active ones. Leaving and at once joining again with the same quantum is the same as going
+idle.
 
 Fairness is proved for runs of any length **in which every charge is in turn** (airtime/proved.stet).
 Air is counted here as airtime × 100 / weight, and a turn means the longest turn, rounded up.
